@@ -1,0 +1,3 @@
+# Slowly Toward the Jelly
+
+Catch drifting sea creatures with a submersible's arm, in a terminal.

@@ -1,0 +1,52 @@
+// What the screen shows, and what each key does.
+import extra/term_ui as ui
+import extra/tui { Frame, Style }
+import ./app { App }
+import ./arm { Arm, Joint, Lever }
+import ./sea
+
+const tick = 1s / sea.ticks_per_second
+
+// The keys that turn a joint anticlockwise and clockwise.
+table keys_of(joint: Joint) -> (Char, Char) {
+  :shoulder => ('A', 'S')
+  :elbow    => ('D', 'F')
+  :wrist    => ('J', 'K')
+}
+
+const pace_names = ["still", "creep", "sweep", "rush"]
+
+// This runs again after every key or timer, so it changes the state only inside a handler.
+pub fn show(edit app: App) {
+  ui.spacer()
+  ui.canvas(height: :fixed(1), (edit frame) => draw_levers(edit frame, app.arm))
+  if ui.every("tick", tick) { app.arm.tick() }
+  for joint in Joint.all {
+    (anticlockwise, clockwise) = keys_of(joint)
+    if is_typed(anticlockwise) { app.arm.push_lever(joint, :anticlockwise) }
+    if is_typed(clockwise) { app.arm.push_lever(joint, :clockwise) }
+  }
+
+  if is_typed(' ') { app.arm.stop() }
+  if is_typed('Q') { ui.quit() }
+}
+
+// Caps Lock makes no difference.
+fn is_typed(capital: Char) -> Bool {
+  ui.is_pressed(:char(capital.lower_ascii())) or ui.is_pressed(:char(capital))
+}
+
+fn draw_levers(edit frame: Frame, arm: Arm) {
+  for index, joint in Joint.all {
+    lever = arm.motor(joint).lever
+    (anticlockwise, clockwise) = keys_of(joint)
+    line = "{joint.name} {anticlockwise} {lever_gauge(lever)} {clockwise} {pace_names[lever.abs()]}"
+    frame.put(1 + index * frame.columns / 3, 0, line, Style { bold: lever != 0 })
+  }
+}
+
+fn lever_gauge(lever: Lever) -> Text {
+  left = "<".repeat(max(lever, 0)).pad_start(3, '-')
+  right = ">".repeat(max(-lever, 0)).pad_end(3, '-')
+  "{left}|{right}"
+}

@@ -1,0 +1,22 @@
+// A Session runs the view with no terminal.
+
+type Game { app: App = App.new(), session: ui.Session = ui.Session.new((80, 24)) }
+
+fn Game.screen(edit self) -> Text {
+  @session.render((edit provider) => with ui.View = edit provider { show(edit @app) }).text()
+}
+
+// Returns the text on the screen after these keys are typed.
+fn Game.press(edit self, keys: Str) -> Text {
+  @session.send_keys(keys)
+  @screen()
+}
+
+test "each pair of keys works its own lever, and Space stops them all" {
+  var game = Game {}
+  screen = game.press("aFFjjjj")
+  expect screen.contains("shoulder A --<|--- S creep")
+  expect screen.contains("elbow D ---|>>- F sweep")
+  expect screen.contains("wrist J <<<|--- K rush")
+  expect game.press(" ").count("---|---") == 3
+}

@@ -3,6 +3,7 @@ import extra/term_ui as ui
 import extra/tui { Frame, Style }
 import ./app { App }
 import ./arm { Arm, Joint, Lever }
+import ./scene
 import ./sea
 
 const tick = 1s / sea.ticks_per_second
@@ -15,10 +16,11 @@ table keys_of(joint: Joint) -> (Char, Char) {
 }
 
 const pace_names = ["still", "creep", "sweep", "rush"]
+const lever_columns = [1, 30, 55]
 
 // This runs again after every key or timer, so it changes the state only inside a handler.
 pub fn show(edit app: App) {
-  ui.spacer()
+  ui.canvas((edit frame) => scene.draw(edit frame, app.arm))
   ui.canvas(height: :fixed(1), (edit frame) => draw_levers(edit frame, app.arm))
   if ui.every("tick", tick) { app.arm.tick() }
   for joint in Joint.all {
@@ -41,7 +43,7 @@ fn draw_levers(edit frame: Frame, arm: Arm) {
     lever = arm.motor(joint).lever
     (anticlockwise, clockwise) = keys_of(joint)
     line = "{joint.name} {anticlockwise} {lever_gauge(lever)} {clockwise} {pace_names[lever.abs()]}"
-    frame.put(1 + index * frame.columns / 3, 0, line, Style { bold: lever != 0 })
+    frame.put(lever_columns[index], 0, line, Style { bold: lever != 0 })
   }
 }
 

@@ -20,3 +20,21 @@ test "each pair of keys works its own lever, and Space stops them all" {
   expect screen.contains("wrist J <<<|--- K rush")
   expect game.press(" ").count("---|---") == 3
 }
+
+fn Game.wait(edit self, time: Duration) -> Text {
+  _ = @screen()
+  for _ in 0..time.ms() / tick.ms() {
+    @session.advance(tick)
+    _ = @screen()
+  }
+
+  @screen()
+}
+
+test "the picture follows the arm" {
+  var game = Game {}
+  before = game.screen()
+  _ = game.press("a")
+  _ = game.wait(2s)
+  expect game.press(" ") != before
+}

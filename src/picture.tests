@@ -1,0 +1,23 @@
+const white = tint(255.0, 255.0, 255.0)
+
+// Each dot is a centimeter.
+fn small_picture() -> Picture { Picture.new(3, 2, vec(0.0, 0.0), vec(6.0, 8.0)) }
+
+fn Picture.lines(self) -> List<Text> {
+  var frame = Frame.new((@columns, @rows))
+  @paint(edit frame, _ => white)
+  frame.text().lines().map(line => copy line.trim_end())
+}
+
+test "up in the sea is up on the screen" {
+  var picture = small_picture()
+  picture.path([vec(0.5, 7.5), vec(0.5, 0.5), vec(5.5, 0.5)], white)
+  expect picture.lines() == ["⡇", "⣇⣀⣀"]
+}
+
+test "a line is cut off at the edges, and doesn't wrap round" {
+  var picture = small_picture()
+  picture.line(vec(-9.5, 7.5), vec(20.5, 7.5), white)
+  picture.line(vec(5.5, -9.5), vec(5.5, 0.5), white)
+  expect picture.lines() == ["⠉⠉⠉", "  ⢀"]
+}

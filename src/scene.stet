@@ -1,0 +1,87 @@
+// The view from the dive's camera.
+import extra/tui { Frame }
+import ./arm { Arm, Pose }
+import ./jar { Jar }
+import ./picture { Picture, Tint, tint }
+import ./sea { Vec, vec }
+
+const seabed_depth = 4.0
+
+const abyss = tint(2.0, 6.0, 16.0)
+const lamplight = tint(10.0, 44.0, 66.0)
+const mud = tint(44.0, 36.0, 28.0)
+const sand = tint(120.0, 102.0, 76.0)
+const hull = tint(150.0, 124.0, 52.0)
+const steel = tint(244.0, 190.0, 70.0)
+const glass = tint(205.0, 235.0, 245.0)
+const guide = tint(84.0, 150.0, 150.0)
+
+// The guide shows this many seconds of where the levers will take the jar's mouth.
+const guide_seconds = 4
+
+pub fn draw(edit frame: Frame, arm: Arm) {
+  var view =
+    Picture.new(frame.columns, frame.rows, vec(0.0, -seabed_depth), vec(sea.width, sea.height))
+  draw_seabed(edit view)
+  draw_submersible(edit view)
+  draw_guide(edit view, arm)
+  draw_arm(edit view, arm.pose())
+  draw_jar(edit view, arm.pose().jar, glass)
+  view.paint(edit frame, backdrop)
+}
+
+fn backdrop(point: Vec) -> Tint {
+  if point.y < 0.0 { return mud }
+  lamplight.mix(abyss, min((point - arm.shoulder_mount).length() / 90.0, 1.0))
+}
+
+fn draw_seabed(edit view: Picture) {
+  for step in 0..160 {
+    x = F64(step) + 0.5
+    view.dot(vec(x, -1.4 + (x * 0.31).sin() * 0.7 + (x * 0.83).sin() * 0.5), sand)
+  }
+}
+
+// The arm is on the near side of the hull, so it and the animals pass in front of that.
+fn draw_submersible(edit view: Picture) {
+  middle = vec(arm.shoulder_mount.x, 7.0)
+  outline = List.filled_by(37, step => {
+    around = sea.heading(F64(step) * 10.0)
+    middle + vec(17.0 * around.x, 5.0 * around.y.abs().sqrt().copysign(around.y))
+  })
+
+  view.path(outline, hull)
+  for x in [-8.0, 0.0, 8.0] { view.circle(middle + vec(x, 0.0), 1.6, hull) }
+  view.path(
+    [vec(-17.0, 0.0), vec(-23.0, 4.0), vec(-23.0, -4.0), vec(-17.0, 0.0)].map(
+      corner => middle + corner
+    ),
+    hull,
+  )
+  for x in [-9.0, 9.0] {
+    view.line(middle + vec(x, -5.0), middle + vec(x * 1.3, -6.5), hull)
+  }
+}
+
+fn draw_guide(edit view: Picture, arm: Arm) {
+  var future = copy arm
+  for tick in 1..=guide_seconds * sea.ticks_per_second {
+    future.tick()
+    if tick % 8 == 0 { view.dot(future.pose().jar.mouth(), guide) }
+  }
+}
+
+fn draw_arm(edit view: Picture, pose: Pose) {
+  draw_link(edit view, arm.shoulder_mount, pose.elbow, 1.3)
+  draw_link(edit view, pose.elbow, pose.jar.base, 0.6)
+  view.circle(arm.shoulder_mount, 2.4, steel)
+  view.circle(pose.elbow, 2.2, steel)
+}
+
+fn draw_link(edit view: Picture, from: Vec, to: Vec, half_width: F64) {
+  side = (to - from).normalize_or_zero().perpendicular() * half_width
+  view.line(from + side, to + side, steel)
+  view.line(from - side, to - side, steel)
+}
+
+fn draw_jar(edit view: Picture, at: Jar, ink: Tint) { view.path(at.corners(), ink) }

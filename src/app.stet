@@ -1,6 +1,6 @@
 // The state of the interface. This module knows nothing about the terminal.
-import ./arm { Arm }
+import ./dive { Dive }
 
-pub data App { arm: Arm }
+pub data App { dive: Dive }
 
-pub fn App.new() -> App { App { arm: Arm.new() } }
+pub fn App.new() -> App { App { dive: Dive.new(1) } }

@@ -75,3 +75,19 @@ pub fn Arm.tick(edit self) {
     }
   }
 }
+
+// The jar is full of water, which it shoves this far ahead of its mouth.
+const bow_wave = 4.0
+
+// Returns the points that drag on the water: along the arm, round the glass and across the bow
+// wave. The same index is the same spot in every pose.
+pub fn Pose.surface(self) -> List<Vec> {
+  corners = @jar.corners()
+  var points = spread(shoulder_mount, @elbow, 4) + spread(@elbow, @jar.base, 4)
+  for index in 1..corners.size { points += spread(corners[index - 1], corners[index], 4) }
+  points + spread(corners[0], corners[3], 3).map(point => point + @jar.facing * bow_wave)
+}
+
+fn spread(from: Vec, to: Vec, count: Size) -> List<Vec> {
+  List.filled_by(count, index => from.mix(to, (F64(index) + 0.5) / F64(count)))
+}

@@ -1,6 +1,8 @@
 // The view from the dive's camera.
 import extra/tui { Frame }
 import ./arm { Arm, Pose }
+import ./dive { Dive }
+import ./field
 import ./jar { Jar }
 import ./picture { Picture, Tint, tint }
 import ./sea { Vec, vec }
@@ -9,6 +11,8 @@ const seabed_depth = 4.0
 
 const abyss = tint(2.0, 6.0, 16.0)
 const lamplight = tint(10.0, 44.0, 66.0)
+const still_snow = tint(46.0, 78.0, 104.0)
+const racing_snow = tint(120.0, 190.0, 235.0)
 const mud = tint(44.0, 36.0, 28.0)
 const sand = tint(120.0, 102.0, 76.0)
 const hull = tint(150.0, 124.0, 52.0)
@@ -19,20 +23,34 @@ const guide = tint(84.0, 150.0, 150.0)
 // The guide shows this many seconds of where the levers will take the jar's mouth.
 const guide_seconds = 4
 
-pub fn draw(edit frame: Frame, arm: Arm) {
+pub fn draw(edit frame: Frame, dive: Dive) {
   var view =
     Picture.new(frame.columns, frame.rows, vec(0.0, -seabed_depth), vec(sea.width, sea.height))
+  draw_snow(edit view, dive)
   draw_seabed(edit view)
   draw_submersible(edit view)
-  draw_guide(edit view, arm)
-  draw_arm(edit view, arm.pose())
-  draw_jar(edit view, arm.pose().jar, glass)
+  draw_guide(edit view, dive.arm)
+  draw_arm(edit view, dive.arm.pose())
+  draw_jar(edit view, dive.arm.pose().jar, glass)
   view.paint(edit frame, backdrop)
 }
 
 fn backdrop(point: Vec) -> Tint {
   if point.y < 0.0 { return mud }
   lamplight.mix(abyss, min((point - arm.shoulder_mount).length() / 90.0, 1.0))
+}
+
+// A speck is drawn as a streak, which is longer and brighter where the water is faster.
+fn draw_snow(edit view: Picture, dive: Dive) {
+  for speck in dive.snow.specks {
+    velocity = dive.water.velocity(field.cell_at(speck))
+    ink = still_snow.mix(racing_snow, min(velocity.length() / 8.0, 1.0))
+    if velocity.length() < 1.5 {
+      view.dot(speck, ink)
+    } else {
+      view.line(speck - velocity * 0.5, speck, ink)
+    }
+  }
 }
 
 fn draw_seabed(edit view: Picture) {

@@ -20,16 +20,16 @@ const lever_columns = [1, 30, 55]
 
 // This runs again after every key or timer, so it changes the state only inside a handler.
 pub fn show(edit app: App) {
-  ui.canvas((edit frame) => scene.draw(edit frame, app.arm))
-  ui.canvas(height: :fixed(1), (edit frame) => draw_levers(edit frame, app.arm))
-  if ui.every("tick", tick) { app.arm.tick() }
+  ui.canvas((edit frame) => scene.draw(edit frame, app.dive))
+  ui.canvas(height: :fixed(1), (edit frame) => draw_levers(edit frame, app.dive.arm))
+  if ui.every("tick", tick) { app.dive.tick() }
   for joint in Joint.all {
     (anticlockwise, clockwise) = keys_of(joint)
-    if is_typed(anticlockwise) { app.arm.push_lever(joint, :anticlockwise) }
-    if is_typed(clockwise) { app.arm.push_lever(joint, :clockwise) }
+    if is_typed(anticlockwise) { app.dive.arm.push_lever(joint, :anticlockwise) }
+    if is_typed(clockwise) { app.dive.arm.push_lever(joint, :clockwise) }
   }
 
-  if is_typed(' ') { app.arm.stop() }
+  if is_typed(' ') { app.dive.arm.stop() }
   if is_typed('Q') { ui.quit() }
 }
 

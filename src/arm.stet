@@ -34,7 +34,7 @@ pub type Arm { motors: [Motor; 3] }
 
 pub data Pose { elbow: Vec, jar: Jar }
 
-pub fn Arm.new(shoulder: F64 = 35.0, elbow: F64 = -70.0, wrist: F64 = -45.0) -> Arm {
+pub fn Arm.new(shoulder: F64 = 55.0, elbow: F64 = -120.0, wrist: F64 = -25.0) -> Arm {
   Arm { motors: [Motor { angle: shoulder }, Motor { angle: elbow }, Motor { angle: wrist }] }
 }
 

@@ -1,22 +1,68 @@
 // One dive: everything in the sea, and how it moves on in each tick.
-import random
+import random { Rng }
 import ./arm { Arm, Pose }
-import ./sea
+import ./creature { Creature, Species }
+import ./field
+import ./jar { Jar }
+import ./sea { Vec }
 import ./snow { Snow }
-import ./water { Paddle, Water }
+import ./water { Flow, Paddle, Water }
 
-pub type Dive { pub arm: Arm, pub readonly water: Water, pub readonly snow: Snow }
+const population: [Species; 7] = [
+  :moon_jelly,
+  :moon_jelly,
+  :salp,
+  :comb_jelly,
+  :comb_jelly,
+  :sea_angel,
+  :glass_squid,
+]
 
+pub type Dive {
+  pub arm: Arm,
+  pub readonly water: Water,
+  pub readonly snow: Snow,
+  pub readonly free: List<Creature>,
+  pub readonly ticks: Size = 0,
+}
+
+// A site is a seed, which decides the tide and where the animals start.
 pub fn Dive.new(site: Int) -> Dive {
   var rng = random.new(site)
-  Dive { arm: Arm.new(), water: Water.with_tide(edit rng), snow: Snow.new(random.stream(site, 1)) }
+  start = Arm.new()
+  water = Water.with_tide(edit rng)
+  free = scatter(edit rng, start.pose().jar)
+  Dive { arm: start, water, snow: Snow.new(random.stream(site, 1)), free }
 }
+
+// Spreads the animals in a fan round the shoulder, within reach and clear of the jar.
+fn scatter(edit rng: Rng, start: Jar) -> List<Creature> {
+  var order = copy population, animals = List<Creature>()
+  rng.shuffle(edit order)
+  for index, species in order {
+    outward = sea.heading(5.0 + 170.0 * (F64(index) + 0.3 + 0.4 * rng.float()) / F64(order.size))
+    var position = arm.shoulder_mount + outward * (38.0 + 17.0 * rng.float())
+    while (position - start.middle()).length() < jar.depth { position += outward }
+    animals.push(Creature { species, position })
+  }
+
+  animals
+}
+
+pub fn Dive.flow_at(self, point: Vec) -> Flow { @water.flow(field.cell_at(point)) }
 
 pub fn Dive.tick(edit self) {
   before = @arm.pose()
   @arm.tick()
-  @water.tick(paddles(before, @arm.pose()))
+  after = @arm.pose()
+  @water.tick(paddles(before, after))
   @snow.tick(@water)
+  for edit animal in @free {
+    animal.tick(@water.flow(field.cell_at(animal.position)), after.jar.base)
+    animal.position = animal.within_sea()
+  }
+
+  @ticks += 1
 }
 
 fn paddles(before: Pose, after: Pose) -> List<Paddle> {

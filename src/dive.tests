@@ -37,3 +37,29 @@ test "however the arm thrashes, the water never outruns it" {
     expect all_cells().all(cell => dive.water.velocity(cell).length() < 120.0)
   }
 }
+
+test "every animal starts in the sea, clear of the jar" (site: u32) {
+  dive = Dive.new(site)
+  expect dive.free.map(animal => Int(animal.species)).sorted() == [0, 0, 1, 2, 2, 3, 4]
+  for animal in dive.free {
+    expect animal.position == animal.within_sea()
+    expect (animal.position - dive.arm.pose().jar.middle()).length() >= jar.depth
+  }
+}
+
+test "each animal drifts with the water in its own cell" {
+  var dive = Dive.new(each(0..5))
+  before = dive.free
+  dive.tick()
+  for index, animal in before {
+    moved = dive.free[index].position - animal.position
+    velocity = dive.water.velocity(field.cell_at(animal.position))
+    expect moved.length() > 0.0 and (moved - velocity * 0.05).length() < 1e-9
+  }
+}
+
+test "nothing darts while the arm is still" {
+  var dive = Dive.new(each(0..3))
+  dive.run(30)
+  expect dive.free.all(animal => animal.darts == 0)
+}

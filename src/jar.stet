@@ -10,6 +10,8 @@ pub data Jar { base: Vec, facing: Vec }
 
 pub fn Jar.to_sea(self, local: Vec) -> Vec { @base + local.rotate(@facing) }
 
+pub fn Jar.middle(self) -> Vec { @to_sea(vec(depth / 2.0, 0.0)) }
+
 pub fn Jar.mouth(self) -> Vec { @to_sea(vec(depth, 0.0)) }
 
 // Returns the corners of the glass, from one lip round to the other.

@@ -6,6 +6,7 @@ import ./field
 import ./jar { Jar }
 import ./picture { Picture, Tint, tint }
 import ./sea { Vec, vec }
+import ./sprite
 
 const seabed_depth = 4.0
 
@@ -32,6 +33,10 @@ pub fn draw(edit frame: Frame, dive: Dive) {
   draw_guide(edit view, dive.arm)
   draw_arm(edit view, dive.arm.pose())
   draw_jar(edit view, dive.arm.pose().jar, glass)
+  for animal in dive.free {
+    sprite.draw(edit view, animal, F64(dive.ticks) * sea.tick_seconds)
+  }
+
   view.paint(edit frame, backdrop)
 }
 

@@ -57,12 +57,17 @@ pub fn Dive.tick(edit self) {
   after = @arm.pose()
   @water.tick(paddles(before, after))
   @snow.tick(@water)
-  for edit animal in @free {
-    animal.tick(@water.flow(field.cell_at(animal.position)), after.jar.base)
-    animal.position = animal.within_sea()
-  }
+  for edit animal in @free { move_animal(edit animal, @water, before.jar, after.jar) }
 
   @ticks += 1
+}
+
+// The glass has the last word, so it can press an animal a little way past the edge of the sea.
+fn move_animal(edit animal: Creature, water: Water, before: Jar, after: Jar) {
+  from = before.to_local(animal.position)
+  animal.tick(water.flow(field.cell_at(animal.position)), after.base)
+  to = after.to_local(animal.within_sea())
+  animal.position = after.to_sea(jar.slide(from, to, animal.species.radius))
 }
 
 fn paddles(before: Pose, after: Pose) -> List<Paddle> {

@@ -1,5 +1,6 @@
 import ./arm { Joint }
 import ./field { Cell }
+import ./sea { vec }
 
 fn Dive.run(edit self, seconds: Int) {
   for _ in 0..seconds * sea.ticks_per_second { @tick() }
@@ -25,14 +26,17 @@ test "every joint stirs the water even at a creep, and an arm at rest doesn't" {
   expect dive.greatest_change() > 0.05
 }
 
+fn Dive.thrash(edit self, edit rng: Rng) {
+  for joint in Joint.all {
+    turn = if rng.chance(0.5) { arm.Turn.clockwise } else { arm.Turn.anticlockwise }
+    for _ in 0..=arm.top_notch { @arm.push_lever(joint, turn) }
+  }
+}
+
 test "however the arm thrashes, the water never outruns it" {
   var dive = Dive.new(1), rng = random.new(each(0..3))
   for _ in 0..40 {
-    for joint in Joint.all {
-      turn = if rng.chance(0.5) { arm.Turn.clockwise } else { arm.Turn.anticlockwise }
-      for _ in 0..=arm.top_notch { dive.arm.push_lever(joint, turn) }
-    }
-
+    dive.thrash(edit rng)
     dive.run(1)
     expect all_cells().all(cell => dive.water.velocity(cell).length() < 120.0)
   }
@@ -62,4 +66,38 @@ test "nothing darts while the arm is still" {
   var dive = Dive.new(each(0..3))
   dive.run(30)
   expect dive.free.all(animal => animal.darts == 0)
+}
+
+fn Dive.in_jar_frame(self) -> List<Vec> {
+  @free.map(animal => @arm.pose().jar.to_local(animal.position))
+}
+
+// Adds an animal at a point in the jar's frame.
+fn Dive.place(edit self, species: Species, local: Vec) {
+  @free.push(Creature { species, position: @arm.pose().jar.to_sea(local) })
+}
+
+fn is_within_glass(local: Vec) -> Bool { 0.0 < local.x < 19.0 and local.y.abs() < 8.5 }
+
+test "however the arm thrashes, animals get in and out only by the mouth" {
+  var crossings = 0
+  for site in 0..20 {
+    var dive = Dive.new(site), rng = random.new(site)
+    dive.place(:salp, vec(8.0, 0.0))
+    dive.place(:moon_jelly, vec(26.0, 0.0))
+    for side in [-14.0, 14.0] { dive.place(:salp, vec(10.0, side)) }
+    for tick in 0..120 {
+      if tick % 30 == 0 { dive.thrash(edit rng) }
+      before = dive.in_jar_frame()
+      dive.tick()
+      for index, after in dive.in_jar_frame() {
+        if is_within_glass(before[index]) != is_within_glass(after) {
+          expect max(before[index].x, after.x) >= 19.0 and min(before[index].x, after.x) > 10.0
+          crossings += 1
+        }
+      }
+    }
+  }
+
+  expect crossings >= 10
 }

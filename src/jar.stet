@@ -5,6 +5,13 @@ import ./sea { Vec, vec }
 pub const depth = 19.0
 pub const half_width = 8.5
 
+const outline = [
+  vec(depth, half_width),
+  vec(0.0, half_width),
+  vec(0.0, -half_width),
+  vec(depth, -half_width),
+]
+
 // Where the jar is. `facing` has length 1, and points out of the mouth.
 pub data Jar { base: Vec, facing: Vec }
 
@@ -14,12 +21,39 @@ pub fn Jar.middle(self) -> Vec { @to_sea(vec(depth / 2.0, 0.0)) }
 
 pub fn Jar.mouth(self) -> Vec { @to_sea(vec(depth, 0.0)) }
 
+pub fn Jar.to_local(self, point: Vec) -> Vec {
+  offset = point - @base
+  vec(offset.dot(@facing), offset.dot(@facing.perpendicular()))
+}
+
 // Returns the corners of the glass, from one lip round to the other.
-pub fn Jar.corners(self) -> List<Vec> {
-  [
-    vec(depth, half_width),
-    vec(0.0, half_width),
-    vec(0.0, -half_width),
-    vec(depth, -half_width),
-  ].map(corner => @to_sea(corner))
+pub fn Jar.corners(self) -> List<Vec> { outline.map(corner => @to_sea(corner)) }
+
+// A body is moved no more than this at a time, so that it can't jump a wall.
+const slide_step = 1.0
+
+// The glass holds a body this far off, so that rounding can't leave it touching.
+const clearance = 0.02
+
+// Returns where a round body ends up if it heads from one point to another in the jar's frame, and
+// slides along any glass that's in its way.
+pub fn slide(from: Vec, to: Vec, radius: F64) -> Vec {
+  steps = ((to - from).length() / slide_step).ceil().to_int_clamped(low: 1)
+  var center = from
+  for _ in 0..steps {
+    center += (to - from) / F64(steps)
+    for index in 1..outline.size {
+      wall = nearest_on_wall(center, outline[index - 1], outline[index])
+      if (center - wall).length() < radius + clearance {
+        center = wall + (center - wall).normalize_or_zero() * (radius + clearance)
+      }
+    }
+  }
+
+  center
+}
+
+// Each wall runs along one of the frame's axes.
+fn nearest_on_wall(point: Vec, start: Vec, end: Vec) -> Vec {
+  point.max(start.min(end)).min(start.max(end))
 }

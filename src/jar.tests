@@ -1,0 +1,20 @@
+test "a point goes to the jar's frame and back" {
+  upright = Jar { base: vec(50.0, 20.0), facing: vec(0.0, 1.0) }
+  expect upright.to_local(vec(47.0, 30.0)) == vec(10.0, 3.0)
+  expect upright.to_sea(vec(10.0, 3.0)) == vec(47.0, 30.0)
+}
+
+test "a body goes in by the mouth, as far as the base" {
+  expect (slide(vec(40.0, 0.0), vec(-40.0, 0.0), 5.0) - vec(5.02, 0.0)).length() < 1e-9
+}
+
+test "no speed takes a body through the base or a side" {
+  expect slide(vec(-20.0, 0.0), vec(200.0, 0.0), 4.5).x < -4.5
+  expect slide(vec(10.0, 20.0), vec(10.0, -200.0), 4.5).y > 13.0
+  expect slide(vec(10.0, 0.0), vec(10.0, -200.0), 4.5).y > -4.0
+}
+
+test "a lip guides in a body that's a little off line" {
+  inside = slide(vec(30.0, 5.5), vec(5.0, 5.5), 5.0)
+  expect inside.x < 10.0 and inside.y < 3.5
+}

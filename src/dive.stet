@@ -4,7 +4,7 @@ import ./arm { Arm, Pose }
 import ./creature { Creature, Species }
 import ./field
 import ./jar { Jar }
-import ./sea { Vec }
+import ./sea { Vec, vec }
 import ./snow { Snow }
 import ./water { Flow, Paddle, Water }
 
@@ -18,13 +18,31 @@ const population: [Species; 7] = [
   :glass_squid,
 ]
 
+pub const jar_count = 5
+
+// The lid snaps shut at once, and then takes this long to open, on the same jar or the next.
+pub const lid_ticks = 30
+
+// The snap squirts water out of the mouth, at this speed for this many ticks.
+const squirt_speed = 9.0
+const squirt_ticks = 5
+
+// A sealed jar. `ticks` is when in the dive its lid shut, and `jar` is where.
+pub data Specimen { animal: Creature, jar: Jar, ticks: Size }
+
+pub type Snap = caught(Species) | missed | not_ready
+
+// `lid_wait` is the number of ticks until the lid is open.
 pub type Dive {
   pub arm: Arm,
   pub readonly water: Water,
   pub readonly snow: Snow,
   pub readonly free: List<Creature>,
+  pub readonly specimens: List<Specimen> = [],
+  pub readonly lid_wait: Size = 0,
   pub readonly ticks: Size = 0,
 }
+  claim @specimens.size <= jar_count
 
 // A site is a seed, which decides the tide and where the animals start.
 pub fn Dive.new(site: Int) -> Dive {
@@ -51,14 +69,90 @@ fn scatter(edit rng: Rng, start: Jar) -> List<Creature> {
 
 pub fn Dive.flow_at(self, point: Vec) -> Flow { @water.flow(field.cell_at(point)) }
 
+pub fn is_wholly_inside(animal: Creature, at: Jar) -> Bool {
+  jar.encloses(at.to_local(animal.position), animal.species.radius)
+}
+
+pub fn Dive.can_shut_lid(self) -> Bool { @lid_wait == 0 and @specimens.size < jar_count }
+
+// Returns the index of the animal that the lid would catch, which is the deepest of those that are
+// wholly inside.
+fn deepest_inside(animals: [Creature], at: Jar) -> Size? {
+  claim if result is some(index) {
+    index < animals.size and is_wholly_inside(animals[index], at)
+  }
+
+  claim if result is none {
+    every animal in animals { not is_wholly_inside(animal, at) }
+  }
+
+  var deepest: Size? = none
+  for index, animal in animals {
+    if not is_wholly_inside(animal, at) { continue }
+    if deepest is some(best)
+        and at.to_local(animals[best].position).x <= at.to_local(animal.position).x {
+      continue
+    }
+
+    deepest = index
+  }
+
+  deepest
+}
+
+pub fn Dive.would_catch(self) -> Bool {
+  @can_shut_lid() and deepest_inside(@free, @arm.pose().jar) is not none
+}
+
+pub fn Dive.shut_lid(edit self) -> Snap {
+  spec at = (old @arm).pose().jar
+
+  // An open lid catches something exactly when an animal is wholly inside.
+  claim (result is :caught(_))
+    == ((old self).can_shut_lid() and (old @free).any(animal => is_wholly_inside(animal, at)))
+
+  // A catch moves one animal that was wholly inside from the sea to a new jar, and no other.
+  claim if result is :caught(species) {
+    any index in 0..(old @free).size {
+      is_wholly_inside((old @free)[index], at)
+        and (old @free)[index].species == species
+        and identical(@free, (old @free)[..index] + (old @free)[index + 1..])
+        and identical(
+          @specimens,
+          old @specimens + [Specimen { animal: (old @free)[index], jar: at, ticks: @ticks }],
+        )
+    }
+  }
+
+  claim if result is not :caught(_) {
+    identical(@free, old @free) and identical(@specimens, old @specimens)
+  }
+
+  if not @can_shut_lid() { return :not_ready }
+  @lid_wait = lid_ticks
+  shut_at = @arm.pose().jar
+  index = deepest_inside(@free, shut_at) else return :missed
+  animal = @free.remove(index)
+  @specimens.push(Specimen { animal, jar: shut_at, ticks: @ticks })
+  :caught(animal.species)
+}
+
 pub fn Dive.tick(edit self) {
+  // Only the lid catches anything, and no animal comes or goes by itself.
+  claim identical(@specimens, old @specimens)
+  claim @free.size == (old @free).size
+  claim every index in 0..@free.size { @free[index].species == (old @free)[index].species }
+
   before = @arm.pose()
   @arm.tick()
   after = @arm.pose()
-  @water.tick(paddles(before, after))
+  var pushes = paddles(before, after)
+  if @lid_wait > lid_ticks - squirt_ticks { pushes += squirt(after.jar) }
+  @water.tick(pushes)
   @snow.tick(@water)
   for edit animal in @free { move_animal(edit animal, @water, before.jar, after.jar) }
 
+  if @lid_wait > 0 { @lid_wait -= 1 }
   @ticks += 1
 }
 
@@ -76,5 +170,12 @@ fn paddles(before: Pose, after: Pose) -> List<Paddle> {
   List.filled_by(ends.size, index => Paddle {
     position: ends[index],
     velocity: (ends[index] - starts[index]) / sea.tick_seconds,
+  })
+}
+
+fn squirt(at: Jar) -> List<Paddle> {
+  [-4.0, 0.0, 4.0].map(y => Paddle {
+    position: at.to_sea(vec(jar.depth, y)),
+    velocity: at.facing * squirt_speed,
   })
 }

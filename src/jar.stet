@@ -29,6 +29,23 @@ pub fn Jar.to_local(self, point: Vec) -> Vec {
 // Returns the corners of the glass, from one lip round to the other.
 pub fn Jar.corners(self) -> List<Vec> { outline.map(corner => @to_sea(corner)) }
 
+// Says whether a round body is wholly inside, given its center in the jar's frame.
+pub fn encloses(center: Vec, radius: F64) -> Bool {
+  require 0.0 <= radius <= half_width
+
+  // Nothing within a radius of the center is past the base, the mouth or a side, beyond rounding.
+  claim every offset: F64 {
+    if result and -radius <= offset <= radius {
+      -1e-9 <= center.x + offset <= depth + 1e-9 and (center.y + offset).abs() <= half_width + 1e-9
+    }
+  }
+
+  0.0 <= center.x - radius
+    and center.x + radius <= depth
+    and -half_width <= center.y - radius
+    and center.y + radius <= half_width
+}
+
 // A body is moved no more than this at a time, so that it can't jump a wall.
 const slide_step = 1.0
 

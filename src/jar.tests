@@ -18,3 +18,12 @@ test "a lip guides in a body that's a little off line" {
   inside = slide(vec(30.0, 5.5), vec(5.0, 5.5), 5.0)
   expect inside.x < 10.0 and inside.y < 3.5
 }
+
+test "a body is inside only when none of it sticks out" {
+  expect encloses(vec(14.0, 3.5), 5.0) and encloses(vec(5.0, -3.5), 5.0)
+  expect not encloses(each(vec(14.01, 0.0), vec(4.99, 0.0), vec(9.0, 3.51), vec(9.0, -3.51)), 5.0)
+}
+
+test "a body that rests in a corner is inside" {
+  expect encloses(slide(vec(10.0, 0.0), vec(-10.0, each(-20.0, 20.0)), 6.0), 6.0)
+}

@@ -1,7 +1,8 @@
 // The view from the dive's camera.
 import extra/tui { Frame }
 import ./arm { Arm, Pose }
-import ./dive { Dive }
+import ./creature { Creature }
+import ./dive { Dive, lid_ticks }
 import ./field
 import ./jar { Jar }
 import ./picture { Picture, Tint, tint }
@@ -19,6 +20,7 @@ const sand = tint(120.0, 102.0, 76.0)
 const hull = tint(150.0, 124.0, 52.0)
 const steel = tint(244.0, 190.0, 70.0)
 const glass = tint(205.0, 235.0, 245.0)
+const ready_glass = tint(110.0, 255.0, 120.0)
 const guide = tint(84.0, 150.0, 150.0)
 
 // The guide shows this many seconds of where the levers will take the jar's mouth.
@@ -32,11 +34,12 @@ pub fn draw(edit frame: Frame, dive: Dive) {
   draw_submersible(edit view)
   draw_guide(edit view, dive.arm)
   draw_arm(edit view, dive.arm.pose())
-  draw_jar(edit view, dive.arm.pose().jar, glass)
+  draw_open_jar(edit view, dive)
   for animal in dive.free {
     sprite.draw(edit view, animal, F64(dive.ticks) * sea.tick_seconds)
   }
 
+  draw_stowing(edit view, dive)
   view.paint(edit frame, backdrop)
 }
 
@@ -107,4 +110,29 @@ fn draw_link(edit view: Picture, from: Vec, to: Vec, half_width: F64) {
   view.line(from - side, to - side, steel)
 }
 
-fn draw_jar(edit view: Picture, at: Jar, ink: Tint) { view.path(at.corners(), ink) }
+// The glass lights up while the lid would catch something.
+fn draw_open_jar(edit view: Picture, dive: Dive) {
+  ink = if dive.would_catch() { ready_glass } else { glass }
+  draw_jar(edit view, dive.arm.pose().jar, F64(dive.lid_wait) / F64(lid_ticks), ink)
+}
+
+// The lid is two leaves that slide in from the lips. `shut` goes from 0 to 1 as they meet.
+fn draw_jar(edit view: Picture, at: Jar, shut: F64, ink: Tint) {
+  corners = at.corners()
+  view.path(corners, ink)
+  for lip in [corners[0], corners[3]] { view.line(lip, lip.mix(at.mouth(), shut), ink) }
+}
+
+// A jar that was just sealed glides to the hull while the next one's lid opens.
+fn draw_stowing(edit view: Picture, dive: Dive) {
+  sealed = dive.specimens.last() else return
+  progress = F64(dive.ticks - sealed.ticks) / F64(lid_ticks)
+  if progress >= 1.0 { return }
+  shift = (arm.shoulder_mount - sealed.jar.middle()) * progress * progress
+  draw_jar(edit view, Jar { ..sealed.jar, base: sealed.jar.base + shift }, 1.0, ready_glass)
+  sprite.draw(
+    edit view,
+    Creature { ..sealed.animal, position: sealed.animal.position + shift },
+    0.0,
+  )
+}

@@ -30,6 +30,7 @@ pub fn show(edit app: App) {
   }
 
   if is_typed(' ') { app.dive.arm.stop() }
+  if ui.is_pressed(:enter) { _ = app.dive.shut_lid() }
   if is_typed('Q') { ui.quit() }
 }
 

@@ -19,6 +19,7 @@ const population: [Species; 7] = [
 ]
 
 pub const jar_count = 5
+pub const battery_ticks = 4 * 60 * sea.ticks_per_second
 
 // The lid snaps shut at once, and then takes this long to open, on the same jar or the next.
 pub const lid_ticks = 30
@@ -32,6 +33,8 @@ pub data Specimen { animal: Creature, jar: Jar, ticks: Size }
 
 pub type Snap = caught(Species) | missed | not_ready
 
+pub type Ending = battery_flat | jars_full | surfaced
+
 // `lid_wait` is the number of ticks until the lid is open.
 pub type Dive {
   pub arm: Arm,
@@ -41,8 +44,11 @@ pub type Dive {
   pub readonly specimens: List<Specimen> = [],
   pub readonly lid_wait: Size = 0,
   pub readonly ticks: Size = 0,
+  has_surfaced: Bool = false,
 }
-  claim @specimens.size <= jar_count
+  claim @specimens.size <= jar_count and @ticks <= battery_ticks
+  // Every catch was made while there was some battery left.
+  claim every sealed in @specimens { sealed.ticks < battery_ticks }
 
 // A site is a seed, which decides the tide and where the animals start.
 pub fn Dive.new(site: Int) -> Dive {
@@ -73,7 +79,30 @@ pub fn is_wholly_inside(animal: Creature, at: Jar) -> Bool {
   jar.encloses(at.to_local(animal.position), animal.species.radius)
 }
 
-pub fn Dive.can_shut_lid(self) -> Bool { @lid_wait == 0 and @specimens.size < jar_count }
+// Returns none while the dive goes on, which it does until the last jar has been stowed.
+pub fn Dive.ending(self) -> Ending? {
+  claim if @ticks == battery_ticks { result is not none }
+
+  if @specimens.size == jar_count and @lid_wait == 0 { return :jars_full }
+  if @ticks == battery_ticks { return :battery_flat }
+  if @has_surfaced { :surfaced } else { none }
+}
+
+pub fn Dive.surface(edit self) { @has_surfaced = true }
+
+pub fn Dive.score(self) -> Int { @specimens.sum(sealed => sealed.points()) }
+
+pub fn Specimen.points(self) -> Int { @animal.species.points }
+
+fn Dive.can_shut_lid(self) -> Bool {
+  claim result
+    == (@lid_wait == 0
+      and @specimens.size < jar_count
+      and @ticks < battery_ticks
+      and not @has_surfaced)
+
+  @lid_wait == 0 and @ending() is none
+}
 
 // Returns the index of the animal that the lid would catch, which is the deepest of those that are
 // wholly inside.
@@ -143,6 +172,14 @@ pub fn Dive.tick(edit self) {
   claim @free.size == (old @free).size
   claim every index in 0..@free.size { @free[index].species == (old @free)[index].species }
 
+  // The battery runs down until the dive is over, and then nothing changes.
+  claim if (old self).ending() is none {
+    @ticks == old @ticks + 1
+  } else {
+    identical(self, old self)
+  }
+
+  if @ending() is not none { return }
   before = @arm.pose()
   @arm.tick()
   after = @arm.pose()

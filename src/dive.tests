@@ -147,3 +147,30 @@ test "a miss squirts the animal away from the jar" {
   dive.run(3)
   expect dive.in_jar_frame()[0].x > 22.0
 }
+
+test "the battery lasts four minutes, and then nothing moves or is caught" {
+  var dive = empty_sea()
+  dive.run(239)
+  expect dive.ending() is none
+  dive.run(1)
+  expect dive.ending() == :battery_flat
+  dive.place(:salp, vec(8.0, 0.0))
+  dive.arm.push_lever(:wrist, :clockwise)
+  pose = dive.arm.pose()
+  dive.run(1)
+  expect dive.shut_lid() == :not_ready and dive.arm.pose() == pose
+}
+
+test "the dive ends when the fifth jar has been stowed" {
+  var dive = empty_sea()
+  for species in Species.all {
+    expect dive.ending() is none
+    dive.place(species, vec(8.0, 0.0))
+    expect dive.shut_lid() == :caught(species)
+    dive.run(2)
+  }
+
+  expect dive.ending() == :jars_full and dive.score() == 160
+  dive.place(:salp, vec(8.0, 0.0))
+  expect dive.shut_lid() == :not_ready
+}

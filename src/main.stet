@@ -32,7 +32,7 @@ fn run_on_screen(edit app: App) -> ui.Ending {
 
 fn main() -> u8 {
   _ = cli.read<Options>("jelly") catch e { return cli.report(e) }
-  var app = App.new()
+  var app = App.new(1)
   ending = run_on_screen(edit app) catch e {
     return io.report(1, "jelly: can't use the terminal: {e}")
   }

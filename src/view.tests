@@ -1,6 +1,6 @@
 // A Session runs the view with no terminal.
 
-type Game { app: App = App.new(), session: ui.Session = ui.Session.new((80, 24)) }
+type Game { app: App = App.new(1), session: ui.Session = ui.Session.new((80, 24)) }
 
 fn Game.screen(edit self) -> Text {
   @session.render((edit provider) => with ui.View = edit provider { show(edit @app) }).text()
@@ -37,4 +37,17 @@ test "the picture follows the arm" {
   _ = game.press("a")
   _ = game.wait(2s)
   expect game.press(" ") != before
+}
+
+test "the battery runs down as time passes" {
+  var game = Game {}
+  expect game.screen().contains("4:00")
+  expect game.wait(2s).contains("3:58")
+}
+
+test "shutting the lid on nothing says so, and leaves the jars empty" {
+  var game = Game {}
+  screen = game.press("\r")
+  expect screen.contains("Missed") and screen.contains("[ ][ ][ ][ ][ ]")
+  expect game.wait(2s).contains("Nearest")
 }

@@ -1,0 +1,93 @@
+// The instruments above and below the scene.
+import extra/tui { Frame, Style }
+import ./app { App }
+import ./arm { Arm, Joint, Lever }
+import ./dive { Dive, battery_ticks, jar_count }
+import ./picture
+import ./sea
+import ./sprite
+
+// The keys that turn a joint anticlockwise and clockwise.
+pub table keys_of(joint: Joint) -> (Char, Char) {
+  :shoulder => ('A', 'S')
+  :elbow    => ('D', 'F')
+  :wrist    => ('J', 'K')
+}
+
+const low_battery_ticks = 30 * sea.ticks_per_second
+
+const pace_names = ["still", "creep", "sweep", "rush"]
+const pace_colors: [tui.Color; 4] = [:usual, :green, :yellow, :red]
+const lever_columns = [1, 30, 55]
+
+// Rounds up, so that a battery reads 0:00 only when it's flat.
+pub fn clock(ticks: Int) -> Text {
+  seconds = ticks.ceil_div(sea.ticks_per_second)
+  "{seconds / 60}:{(seconds % 60).zero_pad(2)}"
+}
+
+// `share` is from 0 to 1, and more than that just fills the bar.
+fn bar(share: F64, width: Size) -> Text {
+  filled = (share * F64(width)).ceil().to_int_clamped(0, width)
+  "█".repeat(filled) + "░".repeat(width - filled)
+}
+
+pub fn draw_supplies(edit frame: Frame, dive: Dive) {
+  left = battery_ticks - dive.ticks
+  charge = Style { color: if left <= low_battery_ticks { :red } else { :green } }
+  frame.put(1, 0, "Battery ", Style {})
+  frame.append("{bar(F64(left) / F64(battery_ticks), 20)} {clock(left)}", charge)
+  frame.append("    Jars ", Style {})
+  for sealed in dive.specimens {
+    frame.append("[*]", Style { color: picture.color_of(sprite.ink_of(sealed.animal.species)) })
+  }
+
+  frame.append("[ ]".repeat(jar_count - dive.specimens.size), Style { dim: true })
+  frame.append("    Score {dive.score()}", Style {})
+}
+
+// Says what the lid just did, or else how the animal that's nearest the jar is doing.
+pub fn draw_notice(edit frame: Frame, app: App) {
+  if app.dive.lid_wait > 0 {
+    if app.last_snap is some(:caught(species)) {
+      return frame.put(1, 0, "{species.title} sealed.", Style { color: :green, bold: true })
+    }
+
+    return frame.put(1, 0, "Missed: nothing was wholly inside.", Style { color: :red })
+  }
+
+  if app.dive.would_catch() {
+    return frame.put(1, 0, "Wholly inside. Press Enter!", Style { color: :green, bold: true })
+  }
+
+  mouth = app.dive.arm.pose().jar.mouth()
+  nearest = app.dive.free.min_by(animal => (animal.position - mouth).length()) else return
+  alarm = nearest.alarm(app.dive.flow_at(nearest.position))
+  (mood, color) = if nearest.motion is :darting(_, _) {
+    ("darting", tui.Color.red)
+  } else if alarm > 0.5 {
+    ("uneasy", tui.Color.yellow)
+  } else {
+    ("calm", tui.Color.green)
+  }
+
+  frame.put(1, 0, "Nearest: {nearest.species.title.pad_end(12)} alarm ", Style {})
+  frame.append("{bar(alarm, 12)} {mood}", Style { color })
+}
+
+pub fn draw_levers(edit frame: Frame, arm: Arm) {
+  for index, joint in Joint.all {
+    lever = arm.motor(joint).lever
+    (anticlockwise, clockwise) = keys_of(joint)
+    line = "{joint.name} {anticlockwise} {lever_gauge(lever)} {clockwise} {pace_names[lever.abs()]}"
+    frame.put(lever_columns[index], 0, line, Style { color: pace_colors[lever.abs()] })
+  }
+}
+
+fn lever_gauge(lever: Lever) -> Text {
+  left = "<".repeat(max(lever, 0)).pad_start(3, '-')
+  right = ">".repeat(max(-lever, 0)).pad_end(3, '-')
+  "{left}|{right}"
+}
+
+expect [0, 1, 20, 21, 4800].map(ticks => clock(ticks)) == ["0:00", "0:01", "0:01", "0:02", "4:00"]

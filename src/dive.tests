@@ -1,4 +1,5 @@
 import ./arm { Joint }
+import ./autopilot
 import ./field { Cell }
 
 fn Dive.run(edit self, seconds: Int) {
@@ -173,4 +174,59 @@ test "the dive ends when the fifth jar has been stowed" {
   expect dive.ending() == :jars_full and dive.score() == 160
   dive.place(:salp, vec(8.0, 0.0))
   expect dive.shut_lid() == :not_ready
+}
+
+// The shoulder will swing the jar mouth first at an animal that's 16 cm ahead of it.
+fn stalking(species: Species, notch: Int) -> Dive {
+  var dive = empty_sea(Arm.new(50.0, 0.0, -102.0))
+  dive.free.push(Creature { species, position: arm.shoulder_mount + sea.heading(95.0) * 45.0 })
+  for _ in 0..notch { dive.arm.push_lever(:shoulder, :clockwise) }
+  dive
+}
+
+// Gives up after 15 seconds, or when the animal darts.
+fn Dive.close_in(edit self) {
+  while @ticks < 300 and not @would_catch() and @free[0].darts == 0 { @tick() }
+}
+
+test "a creep catches any species without frightening it" {
+  species = each(Species.all)
+  var dive = stalking(species, 1)
+  dive.close_in()
+  expect dive.free[0].darts == 0 and dive.shut_lid() == :caught(species)
+}
+
+test "a sweep can catch a moon jelly, but frightens a glass squid" {
+  var placid = stalking(:moon_jelly, 2), jumpy = stalking(:glass_squid, 2)
+  placid.close_in()
+  jumpy.close_in()
+  expect placid.would_catch() and jumpy.free[0].darts == 1
+}
+
+test "a rush frightens any species before it's inside" {
+  var dive = stalking(each(Species.all), 3)
+  dive.close_in()
+  expect dive.free[0].darts == 1 and not dive.would_catch()
+}
+
+test "a sweep of the arm behind an animal wafts it toward the jar" {
+  var dive = empty_sea(Arm.new(50.0, -30.0, -100.0))
+  start = vec(65.0, 34.0)
+  dive.free.push(Creature { species: :salp, position: start })
+  for _ in 0..2 { dive.arm.push_lever(:shoulder, :clockwise) }
+  dive.run(4)
+  dive.arm.stop()
+  dive.run(5)
+  mouth = dive.arm.pose().jar.mouth()
+  expect dive.free[0].darts == 0
+  expect (dive.free[0].position - mouth).length() < (start - mouth).length() - 8.0
+}
+
+test "over a whole dive, a patient pilot fills jars and a hasty one doesn't" {
+  set_time_limit(120s)
+  site = each(1, 8)
+  var patient = Dive.new(site), hasty = Dive.new(site)
+  autopilot.fly(edit patient, 1)
+  autopilot.fly(edit hasty, 3)
+  expect patient.specimens.size >= 3 and hasty.specimens.size <= 1
 }

@@ -5,6 +5,7 @@ import ./creature { Creature, Species }
 import ./field
 import ./jar { Jar }
 import ./sea { Vec, vec }
+import ./silt { Silt }
 import ./snow { Snow }
 import ./water { Flow, Paddle, Water }
 
@@ -29,7 +30,7 @@ const squirt_speed = 9.0
 const squirt_ticks = 5
 
 // A sealed jar. `ticks` is when in the dive its lid shut, and `jar` is where.
-pub data Specimen { animal: Creature, jar: Jar, ticks: Size }
+pub data Specimen { animal: Creature, jar: Jar, ticks: Size, is_silty: Bool }
 
 pub type Snap = caught(Species) | missed | not_ready
 
@@ -40,6 +41,7 @@ pub type Dive {
   pub arm: Arm,
   pub readonly water: Water,
   pub readonly snow: Snow,
+  pub readonly silt: Silt = Silt.clear(),
   pub readonly free: List<Creature>,
   pub readonly specimens: List<Specimen> = [],
   pub readonly lid_wait: Size = 0,
@@ -92,7 +94,9 @@ pub fn Dive.surface(edit self) { @has_surfaced = true }
 
 pub fn Dive.score(self) -> Int { @specimens.sum(sealed => sealed.points()) }
 
-pub fn Specimen.points(self) -> Int { @animal.species.points }
+pub fn Specimen.points(self) -> Int {
+  if @is_silty { @animal.species.points / 2 } else { @animal.species.points }
+}
 
 fn Dive.can_shut_lid(self) -> Bool {
   claim result
@@ -146,10 +150,9 @@ pub fn Dive.shut_lid(edit self) -> Snap {
       is_wholly_inside((old @free)[index], at)
         and (old @free)[index].species == species
         and identical(@free, (old @free)[..index] + (old @free)[index + 1..])
-        and identical(
-          @specimens,
-          old @specimens + [Specimen { animal: (old @free)[index], jar: at, ticks: @ticks }],
-        )
+        and @specimens.size == (old @specimens).size + 1
+        and identical(@specimens[..(old @specimens).size], (old @specimens)[..])
+        and identical(@specimens[(old @specimens).size].animal, (old @free)[index])
     }
   }
 
@@ -162,7 +165,13 @@ pub fn Dive.shut_lid(edit self) -> Snap {
   shut_at = @arm.pose().jar
   index = deepest_inside(@free, shut_at) else return :missed
   animal = @free.remove(index)
-  @specimens.push(Specimen { animal, jar: shut_at, ticks: @ticks })
+  @specimens.push(Specimen {
+    animal,
+    jar: shut_at,
+    ticks: @ticks,
+    is_silty: @silt.is_cloudy(animal.position),
+  })
+
   :caught(animal.species)
 }
 
@@ -187,6 +196,7 @@ pub fn Dive.tick(edit self) {
   if @lid_wait > lid_ticks - squirt_ticks { pushes += squirt(after.jar) }
   @water.tick(pushes)
   @snow.tick(@water)
+  @silt.tick(@water, pushes)
   for edit animal in @free { move_animal(edit animal, @water, before.jar, after.jar) }
 
   if @lid_wait > 0 { @lid_wait -= 1 }

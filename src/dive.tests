@@ -230,3 +230,30 @@ test "over a whole dive, a patient pilot fills jars and a hasty one doesn't" {
   autopilot.fly(edit hasty, 3)
   expect patient.specimens.size >= 3 and hasty.specimens.size <= 1
 }
+
+fn Dive.cloudy_cells(self) -> Int { all_cells().count(cell => @silt.is_cloudy(cell.middle())) }
+
+test "a rush raises silt, which then settles" {
+  var dive = stalking(:salp, 3)
+  dive.run(2)
+  dive.arm.stop()
+  expect dive.cloudy_cells() > 20
+  dive.run(20)
+  expect dive.cloudy_cells() == 0
+}
+
+test "a sweep raises silt only near the seabed, and a creep doesn't even there" {
+  (shoulder, notch, raises_silt) = each((20.0, 2, false), (-35.0, 2, true), (-60.0, 1, false))
+  var dive = empty_sea(Arm.new(shoulder, 0.0, 0.0))
+  for _ in 0..notch { dive.arm.push_lever(:shoulder, :clockwise) }
+  dive.run(7)
+  expect (dive.cloudy_cells() > 0) == raises_silt
+}
+
+test "a specimen that's sealed in with silt is worth half" {
+  var dive = empty_sea()
+  cloud = Paddle { position: dive.arm.pose().jar.middle(), velocity: vec(100.0, 0.0) }
+  for _ in 0..5 { dive.silt.tick(Water.still(), [cloud]) }
+  dive.place(:comb_jelly, vec(9.5, 0.0))
+  expect dive.shut_lid() == :caught(:comb_jelly) and dive.score() == 15
+}

@@ -62,6 +62,15 @@ pub fn draw_notice(edit frame: Frame, app: App) {
 
   mouth = app.dive.arm.pose().jar.mouth()
   nearest = app.dive.free.min_by(animal => (animal.position - mouth).length()) else return
+  if app.dive.silt.is_cloudy(nearest.position) {
+    return frame.put(
+      1,
+      0,
+      "Nearest: something in the silt. Keep still, and it will settle.",
+      Style { color: :yellow },
+    )
+  }
+
   alarm = nearest.alarm(app.dive.flow_at(nearest.position))
   (mood, color) = if nearest.motion is :darting(_, _) {
     ("darting", tui.Color.red)

@@ -1,6 +1,7 @@
 // Line drawings of the sea, in Braille characters. Each character has two by four dots, which come
 // out about square. Everything is drawn in dots, so a picture still reads without color.
 import math { tau }
+import random
 import vectors { Vec3 }
 import extra/tui { Color, Frame, Style }
 import ./sea { Vec, vec }
@@ -20,7 +21,8 @@ pub fn color_of(shade: Tint) -> Color {
 }
 
 // A character has one color, so it takes that of the last thing drawn in it.
-data Cell { dots: u8 = 0, ink: Tint = tint(0.0, 0.0, 0.0) }
+// That also sweeps away its `grains`, which are a veil's stipple.
+data Cell { dots: u8 = 0, grains: u8 = 0, ink: Tint = tint(0.0, 0.0, 0.0) }
 
 // `scale` is in dots to a centimeter, and `top_left` is a point in the sea.
 pub type Picture { columns: Size, rows: Size, scale: F64, top_left: Vec, cells: List<Cell> }
@@ -66,17 +68,43 @@ pub fn Picture.circle(edit self, center: Vec, radius: F64, ink: Tint) {
   }
 }
 
+fn Picture.middle_of(self, index: Int) -> Vec {
+  @top_left + vec(F64(index % @columns * 2 + 1), -F64(index / @columns * 4 + 2)) / @scale
+}
+
+// Fades what's been drawn so far into a stipple. `density` is from 0 to 1 at each point of the sea.
+pub fn Picture.veil(edit self, ink: Tint, density: fn(Vec) -> F64) {
+  for index in 0..@cells.size {
+    thickness = density(@middle_of(index))
+    if thickness < 0.1 { continue }
+
+    // Each cell scatters its dots in its own fixed way, so that a cloud doesn't flicker.
+    var scatter = random.new(index), hidden: u8 = 0, grains: u8 = 0
+    for bit in 0..8 {
+      if scatter.chance(thickness * thickness) { hidden |= u8(1 << bit) }
+      if scatter.chance(thickness * 0.3) { grains |= u8(1 << bit) }
+    }
+
+    cell = @cells[index]
+    seen = cell.dots & ~hidden
+    @cells[index] = Cell {
+      dots: seen,
+      grains,
+      ink: if seen == 0 { ink } else { cell.ink.mix(ink, thickness) },
+    }
+  }
+}
+
 // `backdrop` gives the color behind each point of the sea.
 pub fn Picture.paint(self, edit frame: Frame, backdrop: fn(Vec) -> Tint) {
   for index, cell in @cells {
-    (column, row) = (index % @columns, index / @columns)
-    middle = @top_left + vec(F64(column * 2 + 1), -F64(row * 4 + 2)) / @scale
-    style = Style { color: color_of(cell.ink), background: color_of(backdrop(middle)) }
-    frame.put(column, row, "{cell.glyph()}", style)
+    style = Style { color: color_of(cell.ink), background: color_of(backdrop(@middle_of(index))) }
+    frame.put(index % @columns, index / @columns, "{cell.glyph()}", style)
   }
 }
 
 fn Cell.glyph(self) -> Char {
-  if @dots == 0 { return ' ' }
-  Char.of(u32(braille_blank + Int(@dots))) else panic("every Braille pattern is a character")
+  pattern = @dots | @grains
+  if pattern == 0 { return ' ' }
+  Char.of(u32(braille_blank + Int(pattern))) else panic("every Braille pattern is a character")
 }

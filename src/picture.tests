@@ -21,3 +21,13 @@ test "a line is cut off at the edges, and doesn't wrap round" {
   picture.line(vec(5.5, -9.5), vec(5.5, 0.5), white)
   expect picture.lines() == ["⠉⠉⠉", "  ⢀"]
 }
+
+test "a full veil hides a line, and no veil leaves it alone" {
+  var blank = small_picture(), lined = small_picture()
+  lined.line(vec(0.5, 7.5), vec(5.5, 7.5), white)
+  lined.veil(white, _ => 0.0)
+  expect lined.lines()[0] == "⠉⠉⠉"
+  lined.veil(white, _ => 1.0)
+  blank.veil(white, _ => 1.0)
+  expect lined.lines() == blank.lines()
+}

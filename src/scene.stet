@@ -16,6 +16,7 @@ const lamplight = tint(10.0, 44.0, 66.0)
 const still_snow = tint(46.0, 78.0, 104.0)
 const racing_snow = tint(120.0, 190.0, 235.0)
 const mud = tint(44.0, 36.0, 28.0)
+const cloud = tint(66.0, 58.0, 46.0)
 const sand = tint(120.0, 102.0, 76.0)
 const hull = tint(150.0, 124.0, 52.0)
 const steel = tint(244.0, 190.0, 70.0)
@@ -32,15 +33,26 @@ pub fn draw(edit frame: Frame, dive: Dive) {
   draw_snow(edit view, dive)
   draw_seabed(edit view)
   draw_submersible(edit view)
-  draw_guide(edit view, dive.arm)
-  draw_arm(edit view, dive.arm.pose())
-  draw_open_jar(edit view, dive)
   for animal in dive.free {
     sprite.draw(edit view, animal, F64(dive.ticks) * sea.tick_seconds)
   }
 
+  // The pilot always knows where the arm is, so silt doesn't hide that.
+  view.veil(sand, point => murk_at(dive, point))
+  draw_guide(edit view, dive.arm)
+  draw_arm(edit view, dive.arm.pose())
+  draw_open_jar(edit view, dive)
   draw_stowing(edit view, dive)
-  view.paint(edit frame, backdrop)
+  view.paint(edit frame, point => backdrop(point).mix(cloud, murk_at(dive, point)))
+}
+
+// A wide or tall terminal shows a margin round the sea, where there's no silt.
+fn murk_at(dive: Dive, point: Vec) -> F64 {
+  if 0.0 <= point.x <= sea.width and 0.0 <= point.y <= sea.height {
+    dive.silt.murk_at(point)
+  } else {
+    0.0
+  }
 }
 
 fn backdrop(point: Vec) -> Tint {

@@ -1,5 +1,6 @@
 // The animals, and what makes them drift or dart.
 import ./sea { Vec, tick_seconds, vec }
+import ./track { Track }
 import ./water { Flow }
 
 // An animal's body is a circle of its `radius`. `tolerance` is the greatest change in the water's
@@ -19,7 +20,13 @@ const dart_ticks = 20
 type DartTicks = Int where 1 <= it <= dart_ticks
 pub type Motion = drifting | darting(direction: Vec, ticks_left: DartTicks)
 
-pub data Creature { species: Species, position: Vec, motion: Motion = :drifting, darts: Size = 0 }
+pub data Creature {
+  species: Species,
+  position: Vec,
+  motion: Motion = :drifting,
+  darts: Size = 0,
+  track: Track = Track.new(),
+}
 
 // Returns how near the animal is to darting, which it does above 1.
 pub fn Creature.alarm(self, flow: Flow) -> F64 { flow.change / @species.tolerance }

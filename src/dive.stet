@@ -7,6 +7,7 @@ import ./jar { Jar }
 import ./sea { Vec, vec }
 import ./silt { Silt }
 import ./snow { Snow }
+import ./track { Activity }
 import ./water { Flow, Paddle, Water }
 
 const population: [Species; 7] = [
@@ -205,10 +206,22 @@ pub fn Dive.tick(edit self) {
 
 // The glass has the last word, so it can press an animal a little way past the edge of the sea.
 fn move_animal(edit animal: Creature, water: Water, before: Jar, after: Jar) {
-  from = before.to_local(animal.position)
-  animal.tick(water.flow(field.cell_at(animal.position)), after.base)
-  to = after.to_local(animal.within_sea())
-  animal.position = after.to_sea(jar.slide(from, to, animal.species.radius))
+  start = animal.position
+  was_darting = animal.motion is :darting(_, _)
+  animal.tick(water.flow(field.cell_at(start)), after.base)
+  slid =
+    jar.slide(before.to_local(start), after.to_local(animal.within_sea()), animal.species.radius)
+  animal.position = after.to_sea(slid)
+
+  activity: Activity = if was_darting {
+    :darting
+  } else if animal.motion is :drifting {
+    :drifting
+  } else {
+    :starting_dart
+  }
+
+  animal.track.record(start, activity, water, after)
 }
 
 fn paddles(before: Pose, after: Pose) -> List<Paddle> {

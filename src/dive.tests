@@ -6,15 +6,8 @@ fn Dive.run(edit self, seconds: Int) {
   for _ in 0..seconds * sea.ticks_per_second { @tick() }
 }
 
-fn all_cells() -> List<Cell> {
-  List.filled_by(field.columns * field.rows, index => Cell {
-    column: index % field.columns,
-    row: index / field.columns,
-  })
-}
-
 fn Dive.greatest_change(self) -> F64 {
-  all_cells().map(cell => @water.flow(cell).change).max() else panic("the sea has cells")
+  field.all_cells().map(cell => @water.flow(cell).change).max() else panic("the sea has cells")
 }
 
 test "every joint stirs the water even at a creep, and an arm at rest doesn't" {
@@ -38,7 +31,7 @@ test "however the arm thrashes, the water never outruns it" {
   for _ in 0..40 {
     dive.thrash(edit rng)
     dive.run(1)
-    expect all_cells().all(cell => dive.water.velocity(cell).length() < 120.0)
+    expect field.all_cells().all(cell => dive.water.velocity(cell).length() < 120.0)
   }
 }
 
@@ -220,6 +213,7 @@ test "a sweep of the arm behind an animal wafts it toward the jar" {
   mouth = dive.arm.pose().jar.mouth()
   expect dive.free[0].darts == 0
   expect (dive.free[0].position - mouth).length() < (start - mouth).length() - 8.0
+  expect dive.free[0].track.toward > dive.free[0].track.away + 3.0
 }
 
 test "over a whole dive, a patient pilot fills jars and a hasty one doesn't" {
@@ -231,7 +225,9 @@ test "over a whole dive, a patient pilot fills jars and a hasty one doesn't" {
   expect patient.specimens.size >= 3 and hasty.specimens.size <= 1
 }
 
-fn Dive.cloudy_cells(self) -> Int { all_cells().count(cell => @silt.is_cloudy(cell.middle())) }
+fn Dive.cloudy_cells(self) -> Int {
+  field.all_cells().count(cell => @silt.is_cloudy(cell.middle()))
+}
 
 test "a rush raises silt, which then settles" {
   var dive = stalking(:salp, 3)
@@ -256,4 +252,24 @@ test "a specimen that's sealed in with silt is worth half" {
   for _ in 0..5 { dive.silt.tick(Water.still(), [cloud]) }
   dive.place(:comb_jelly, vec(9.5, 0.0))
   expect dive.shut_lid() == :caught(:comb_jelly) and dive.score() == 15
+}
+
+test "a specimen's track shows the bow wave pushing it away, up to where it was sealed" {
+  var dive = stalking(:moon_jelly, 2)
+  dive.close_in()
+  expect dive.shut_lid() == :caught(:moon_jelly)
+  sealed = dive.specimens[0].animal
+  expect sealed.track.away > sealed.track.toward + 5.0
+  expect sealed.track.trail.last() is some(last) and (last - sealed.position).length() < 2.0
+}
+
+test "every dart is on its animal's track" {
+  var dive = Dive.new(1), rng = random.new(1)
+  for _ in 0..10 {
+    dive.thrash(edit rng)
+    dive.run(1)
+  }
+
+  expect dive.free.any(animal => animal.darts > 1)
+  expect dive.free.all(animal => animal.track.darts.size == animal.darts)
 }

@@ -22,6 +22,21 @@ pub fn corner_at(column: Int, row: Int) -> Vec { vec(F64(column), F64(row)) * ce
 
 pub fn Cell.middle(self) -> Vec { corner_at(@column, @row) + cell_size / 2 }
 
+pub fn all_cells() -> List<Cell> {
+  List.filled_by(columns * rows, index => Cell { column: index % columns, row: index / columns })
+}
+
+pub fn Cell.with_neighbors(self) -> List<Cell> {
+  var cells = List<Cell>()
+  for row in max(@row - 1, 0)..=min(@row + 1, rows - 1) {
+    for column in max(@column - 1, 0)..=min(@column + 1, columns - 1) {
+      cells.push(Cell { column, row })
+    }
+  }
+
+  cells
+}
+
 pub type Field { values: [[F64; columns + 1]; rows + 1] }
 
 pub fn Field.zero() -> Field { Field { values: [[0.0; columns + 1]; rows + 1] } }

@@ -1,0 +1,82 @@
+// The record of what the water did to one animal, from which its map is drawn after the dive.
+import ./field { Cell }
+import ./jar { Jar }
+import ./sea { Vec, tick_seconds }
+import ./water { Water }
+
+// An animal is tracked while it's this near the jar's mouth, or darting, or in water that's
+// faster than any tide.
+const tracking_range = 28.0
+const tracking_speed = 1.5
+
+const trail_spacing = 1.0
+
+// A current helped if it ran toward the jar, and spoiled the catch if it ran away or caused a dart.
+pub type Effect = helped | pushed_away | startled
+
+pub data Current { velocity: Vec, effect: Effect }
+
+// The whole sea at the moment when the animal was in its fastest water.
+pub data Peak { speed: F64, jar: Jar, velocities: List<(Cell, Vec)> }
+
+// `currents` has the one that mattered most in each cell that the animal's body passed through.
+// `toward` and `away` add up how far the water in its own cell carried it, relative to the jar.
+pub type Track {
+  pub readonly trail: List<Vec> = [],
+  pub readonly darts: List<Vec> = [],
+  pub readonly currents: Map<Cell, Current> = Map(),
+  pub readonly peak: Peak? = none,
+  pub readonly toward: F64 = 0.0,
+  pub readonly away: F64 = 0.0,
+}
+
+// What an animal was doing in a tick.
+pub type Activity = drifting | starting_dart | darting
+
+pub fn Track.new() -> Track { Track {} }
+
+// Records one tick, which the animal began at `position`.
+pub fn Track.record(edit self, position: Vec, activity: Activity, water: Water, at: Jar) {
+  own = field.cell_at(position)
+  speed = water.velocity(own).length()
+  is_near = (position - at.mouth()).length() <= tracking_range
+  if not is_near and activity is :drifting and speed < tracking_speed { return }
+
+  if activity is :starting_dart { @darts.push(position) }
+  if not (@trail.last() is some(last) and (position - last).length() < trail_spacing) {
+    @trail.push(position)
+  }
+
+  to_jar = (at.middle() - position).normalize_or_zero()
+  gain = water.velocity(own).dot(to_jar) * tick_seconds
+  if gain > 0.0 { @toward += gain } else { @away -= gain }
+
+  for cell in own.with_neighbors() {
+    velocity = water.velocity(cell)
+    effect: Effect = if activity is :starting_dart {
+      :startled
+    } else if velocity.dot(to_jar) > 0.0 {
+      :helped
+    } else {
+      :pushed_away
+    }
+
+    @note(cell, Current { velocity, effect })
+  }
+
+  if not (@peak is some(peak) and peak.speed >= speed) {
+    @peak = Peak {
+      speed,
+      jar: at,
+      velocities: field.all_cells().map(cell => (cell, water.velocity(cell))),
+    }
+  }
+}
+
+// A current that caused a dart matters more than any that didn't, and after that the faster one.
+pub fn Current.weight(self) -> (Bool, F64) { (@effect is :startled, @velocity.length()) }
+
+fn Track.note(edit self, cell: Cell, current: Current) {
+  if @currents.get(cell) is some(known) and known.weight() >= current.weight() { return }
+  @currents[cell] = current
+}

@@ -1,15 +1,33 @@
 // The state of the interface. This module knows nothing about the terminal.
 import ./dive { Dive, Snap }
 
+pub type Stage = diving | paused | report
+
 pub data App {
+  site: u32,
   dive: Dive,
+  stage: Stage = :diving,
   // What the lid did when it last shut.
   last_snap: Snap? = none,
+  // The row of the report that's selected.
+  selected: Size = 0,
 }
 
-pub fn App.new(site: Int) -> App { App { dive: Dive.new(site) } }
+pub fn App.new(site: u32) -> App { App { site, dive: Dive.new(site) } }
+
+pub fn App.dive_at(edit self, site: u32) { self = App.new(site) }
+
+pub fn App.tick(edit self) {
+  @dive.tick()
+  if @dive.ending() is not none { @stage = :report }
+}
 
 pub fn App.shut_lid(edit self) {
   snap = @dive.shut_lid()
   if snap is not :not_ready { @last_snap = snap }
+}
+
+pub fn App.surface(edit self) {
+  @dive.surface()
+  @stage = :report
 }

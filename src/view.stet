@@ -1,26 +1,47 @@
-// What the screen shows, and what each key does.
+// What the screen shows, and what each key does. The view runs again after every key or timer, so
+// it changes the state only inside a handler.
 import extra/term_ui as ui
 import extra/tui { Frame, Style }
 import ./app { App }
 import ./arm { Joint }
 import ./gauges
+import ./report
 import ./scene
 import ./sea
 
 const tick = 1s / sea.ticks_per_second
 
-// This runs again after every key or timer, so it changes the state only inside a handler.
+const min_columns = 80
+const min_rows = 24
+
 pub fn show(edit app: App) {
+  ui.with_size((columns, rows) => {
+    if columns < min_columns or rows < min_rows { return ask_for_room() }
+    match app.stage {
+      :diving => diving(edit app)
+      :paused => paused(edit app)
+      :report => debriefing(edit app)
+    }
+  })
+}
+
+// The dive waits meanwhile, since nothing here makes it tick.
+fn ask_for_room() {
+  ui.text("Please make the terminal at least {min_columns} by {min_rows}, or press Q to quit.")
+  if is_typed('Q') { ui.quit() }
+}
+
+fn cockpit(app: App) {
   line((edit frame) => gauges.draw_supplies(edit frame, app.dive))
   ui.canvas((edit frame) => scene.draw(edit frame, app.dive))
   line((edit frame) => gauges.draw_notice(edit frame, app))
   line((edit frame) => gauges.draw_levers(edit frame, app.dive.arm))
-  hint("Space stops the arm    Enter shuts the lid    Q quits")
-  pilot(edit app)
+  hint("Tap again for faster    Space stops the arm    Enter shuts the lid    P pauses")
 }
 
-fn pilot(edit app: App) {
-  if ui.every("tick", tick) { app.dive.tick() }
+fn diving(edit app: App) {
+  cockpit(app)
+  if ui.every("tick", tick) { app.tick() }
   for joint in Joint.all {
     (anticlockwise, clockwise) = gauges.keys_of(joint)
     if is_typed(anticlockwise) { app.dive.arm.push_lever(joint, :anticlockwise) }
@@ -29,6 +50,32 @@ fn pilot(edit app: App) {
 
   if is_typed(' ') { app.dive.arm.stop() }
   if ui.is_pressed(:enter) { app.shut_lid() }
+
+  // Q is next to the shoulder's keys, so it mustn't end a dive by itself.
+  if is_typed('P') or is_typed('Q') or ui.is_pressed(:escape) { app.stage = :paused }
+}
+
+fn paused(edit app: App) {
+  cockpit(app)
+  ui.dialog("paused", "Paused", width: :fixed(38), () => {
+    ui.label("P carries on    E ends the dive")
+    if is_typed('P') or ui.is_pressed(:escape) { app.stage = :diving }
+    if is_typed('E') { app.surface() }
+  })
+}
+
+// None of the keys that work the arm does anything here, since a dive can end in mid-keystroke.
+fn debriefing(edit app: App) {
+  entries = report.entries(app.dive)
+  ui.label(" {report.headline(app.site, app.dive)}", style: Style { bold: true })
+  ui.panel("Specimens", height: :fill, () => {
+    app.selected =
+      ui.list("specimens", entries.size, app.selected, row => ui.label(entries[row].line(row)))
+  })
+
+  hint("Up and Down choose    R dives here again    N tries the next site    Q quits")
+  if is_typed('R') { app.dive_at(app.site) }
+  if is_typed('N') { app.dive_at(app.site +% 1) }
   if is_typed('Q') { ui.quit() }
 }
 

@@ -1,4 +1,5 @@
 // A Session runs the view with no terminal.
+import ./autopilot
 
 type Game { app: App = App.new(1), session: ui.Session = ui.Session.new((80, 24)) }
 
@@ -50,4 +51,44 @@ test "shutting the lid on nothing says so, and leaves the jars empty" {
   screen = game.press("\r")
   expect screen.contains("Missed") and screen.contains("[ ][ ][ ][ ][ ]")
   expect game.wait(2s).contains("Nearest")
+}
+
+test "pausing stops the battery, and Q only pauses" {
+  var game = Game {}
+  expect game.press(each("p", "qqq")).contains("Paused")
+  expect game.wait(2s).contains("4:00") and not game.session.has_quit()
+  _ = game.press("p")
+  expect game.wait(2s).contains("3:58")
+}
+
+test "the dive waits while the terminal is too small" {
+  var game = Game {}
+  game.session.resize(each((79, 24), (80, 23), (30, 5)))
+  expect game.wait(2s).contains("Please make")
+  game.session.resize((80, 24))
+  expect game.screen().contains("4:00")
+}
+
+test "the list has every animal of the dive, once" {
+  var game = Game {}
+  screen = game.press("pe")
+  expect screen.contains("You surfaced early. Site 1: 0 specimens, 0 points.")
+  expect screen.count("not caught") == 7 and screen.count("- Moon jelly") == 2
+}
+
+test "a flat battery brings up the list of what was caught" {
+  set_time_limit(120s)
+  var game = Game {}
+  autopilot.fly(edit game.app.dive, 1)
+  screen = game.wait(tick)
+  expect screen.contains("The battery is flat. Site 1: 3 specimens, 80 points.")
+  expect screen.contains("1 Comb jelly  1:04 30 clear") and screen.count("not caught") == 4
+}
+
+test "the arm's keys don't dismiss the list, but R and N start a fresh dive" {
+  var game = Game {}
+  _ = game.wait(2s)
+  expect game.press("peasdfjk \r").contains("Site 1")
+  (key, site) = each(("r", 1), ("n", 2))
+  expect game.press(key).contains("4:00") and Int(game.app.site) == site
 }

@@ -22,7 +22,7 @@ pub fn color_of(shade: Tint) -> Color {
 
 // A character has one color, so it takes that of the last thing drawn in it.
 // That also sweeps away its `grains`, which are a veil's stipple.
-data Cell { dots: u8 = 0, grains: u8 = 0, ink: Tint = tint(0.0, 0.0, 0.0) }
+data Cell { dots: u8 = 0, grains: u8 = 0, symbol: Char? = none, ink: Tint = tint(0.0, 0.0, 0.0) }
 
 // `scale` is in dots to a centimeter, and `top_left` is a point in the sea.
 pub type Picture { columns: Size, rows: Size, scale: F64, top_left: Vec, cells: List<Cell> }
@@ -50,6 +50,12 @@ fn Picture.locate(self, point: Vec) -> (Int, u8)? {
 pub fn Picture.dot(edit self, point: Vec, ink: Tint) {
   (index, bit) = @locate(point) else return
   @cells[index] = Cell { dots: @cells[index].dots | bit, ink }
+}
+
+// Puts a whole character at a point, in place of the dots there.
+pub fn Picture.mark(edit self, point: Vec, symbol: Char, ink: Tint) {
+  (index, _) = @locate(point) else return
+  @cells[index] = Cell { symbol, ink }
 }
 
 pub fn Picture.line(edit self, from: Vec, to: Vec, ink: Tint) {
@@ -104,6 +110,7 @@ pub fn Picture.paint(self, edit frame: Frame, backdrop: fn(Vec) -> Tint) {
 }
 
 fn Cell.glyph(self) -> Char {
+  if @symbol is some(symbol) { return symbol }
   pattern = @dots | @grains
   if pattern == 0 { return ' ' }
   Char.of(u32(braille_blank + Int(pattern))) else panic("every Braille pattern is a character")

@@ -4,10 +4,14 @@ import extra/term_ui as ui
 import extra/tui { Frame, Style }
 import ./app { App }
 import ./arm { Joint }
+import ./chart
+import ./creature { Creature }
 import ./gauges
+import ./picture { Tint }
 import ./report
 import ./scene
 import ./sea
+import ./sprite
 
 const tick = 1s / sea.ticks_per_second
 
@@ -68,15 +72,45 @@ fn paused(edit app: App) {
 fn debriefing(edit app: App) {
   entries = report.entries(app.dive)
   ui.label(" {report.headline(app.site, app.dive)}", style: Style { bold: true })
-  ui.panel("Specimens", height: :fill, () => {
-    app.selected =
-      ui.list("specimens", entries.size, app.selected, row => ui.label(entries[row].line(row)))
+  ui.row(height: :fill, () => {
+    ui.column(width: :fixed(31), () => {
+      ui.panel("Specimens", height: :fixed(entries.size + 2), () => {
+        app.selected =
+          ui.list("specimens", entries.size, app.selected, row => ui.label(entries[row].line(row)))
+      })
+
+      ui.panel("Key", height: :fill, () => chart_key(entries[app.selected].animal()))
+    })
+
+    chosen = entries[app.selected]
+    ui.panel(
+      "Currents round the {chosen.animal().species.title.lower_ascii()}",
+      width: :fill,
+      () => { ui.canvas((edit frame) => chart.draw(edit frame, chosen)) },
+    )
   })
 
   hint("Up and Down choose    R dives here again    N tries the next site    Q quits")
   if is_typed('R') { app.dive_at(app.site) }
   if is_typed('N') { app.dive_at(app.site +% 1) }
   if is_typed('Q') { ui.quit() }
+}
+
+fn chart_key(animal: Creature) {
+  key_line("→", chart.helped_ink, "helped: {animal.track.toward.to_fixed(0)} cm toward jar")
+  key_line("⇒", chart.spoiled_ink, "spoiled: {animal.track.away.to_fixed(0)} cm away")
+  key_line("!", chart.dart_ink, "darted {animal.darts.with_noun("time", "times")}")
+  ui.label("")
+  key_line("o", sprite.ink_of(animal.species), "start of its track")
+  key_line("@", sprite.ink_of(animal.species), "end of its track")
+  key_line("⠔", chart.eddy_ink, "the water at its fastest")
+}
+
+fn key_line(symbol: Str, ink: Tint, meaning: Str) {
+  line((edit frame) => {
+    frame.put(0, 0, symbol, Style { color: picture.color_of(ink) })
+    frame.put(2, 0, meaning, Style {})
+  })
 }
 
 // Caps Lock makes no difference.

@@ -74,15 +74,23 @@ test "the list has every animal of the dive, once" {
   screen = game.press("pe")
   expect screen.contains("You surfaced early. Site 1: 0 specimens, 0 points.")
   expect screen.count("not caught") == 7 and screen.count("- Moon jelly") == 2
+  expect screen.contains("The arm never came near this one.")
 }
 
-test "a flat battery brings up the list of what was caught" {
+test "a flat battery brings up the list of what was caught, and its maps" {
   set_time_limit(120s)
   var game = Game {}
   autopilot.fly(edit game.app.dive, 1)
   screen = game.wait(tick)
   expect screen.contains("The battery is flat. Site 1: 3 specimens, 80 points.")
   expect screen.contains("1 Comb jelly  1:04 30 clear") and screen.count("not caught") == 4
+
+  // Each row has a map of its own.
+  expect screen.contains("Currents round the comb jelly") and screen.contains("helped: 7 cm")
+  expect screen.contains("←") and screen.count("@") == 2
+  squid = game.press("\x1b[B\x1b[B\x1b[B")
+  expect squid.contains("Currents round the glass squid") and squid.contains("darted 2 times")
+  expect squid.contains("⇐")
 }
 
 test "the arm's keys don't dismiss the list, but R and N start a fresh dive" {

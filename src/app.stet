@@ -1,12 +1,12 @@
 // The state of the interface. This module knows nothing about the terminal.
 import ./dive { Dive, Snap }
 
-pub type Stage = diving | paused | report
+pub type Stage = briefing | diving | paused | report
 
 pub data App {
   site: u32,
   dive: Dive,
-  stage: Stage = :diving,
+  stage: Stage = :briefing,
   // What the lid did when it last shut.
   last_snap: Snap? = none,
   // The row of the report that's selected.
@@ -15,7 +15,7 @@ pub data App {
 
 pub fn App.new(site: u32) -> App { App { site, dive: Dive.new(site) } }
 
-pub fn App.dive_at(edit self, site: u32) { self = App.new(site) }
+pub fn App.dive_at(edit self, site: u32) { self = App { ..App.new(site), stage: :diving } }
 
 pub fn App.tick(edit self) {
   @dive.tick()

@@ -10,7 +10,14 @@ import ./app { App }
 import ./view
 
 // Slowly Toward the Jelly: catch drifting sea creatures with a submersible's arm.
-data Options is cli.Cli {}
+data Options {
+  site: u32?,  // dive at site N, which always has the same tide and animals
+}
+
+Options is cli.Cli { site as "--site N" }
+
+// A site that's chosen at random is short enough to remember.
+const random_sites = 9999
 
 // How long the program has to finish after a signal such as SIGTERM.
 const time_to_stop = 5s
@@ -31,8 +38,8 @@ fn run_on_screen(edit app: App) -> ui.Ending {
 }
 
 fn main() -> u8 {
-  _ = cli.read<Options>("jelly") catch e { return cli.report(e) }
-  var app = App.new(1)
+  options = cli.read<Options>("jelly") catch e { return cli.report(e) }
+  var app = App.new(options.site else u32(1 + Random.below(random_sites)))
   ending = run_on_screen(edit app) catch e {
     return io.report(1, "jelly: can't use the terminal: {e}")
   }

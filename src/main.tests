@@ -13,7 +13,7 @@ with Env = FakeEnv.new(),
 test "q quits, and the terminal is put back" {
   // If the q were lost, the program would rightly keep running.
   run_as_written()
-  Stdin.after(1s, "a")
+  Stdin.after(1s, "\ra")
   Stdin.after(2s, "qeq")
   expect main() == 0 and Terminal.mode is :normal
   expect Stdout.out.contains("creep")
@@ -35,4 +35,11 @@ test "the terminal is put back after SIGTERM" {
 test "it says so if there's no terminal" {
   Terminal.attached = false
   expect main() == 1 and Log.lines.any(line => line.contains("can't use the terminal"))
+}
+
+test "--site chooses the site" {
+  run_as_written()
+  Env.arguments = ["--site", "77"]
+  Stdin.after(1s, "q")
+  expect main() == 0 and Stdout.out.contains("dive at site 77,")
 }

@@ -4,6 +4,7 @@ import extra/term_ui as ui
 import extra/tui { Frame, Style }
 import ./app { App }
 import ./arm { Joint }
+import ./briefing
 import ./chart
 import ./creature { Creature }
 import ./gauges
@@ -22,6 +23,7 @@ pub fn show(edit app: App) {
   ui.with_size((columns, rows) => {
     if columns < min_columns or rows < min_rows { return ask_for_room() }
     match app.stage {
+      :briefing => welcome(edit app)
       :diving => diving(edit app)
       :paused => paused(edit app)
       :report => debriefing(edit app)
@@ -32,6 +34,20 @@ pub fn show(edit app: App) {
 // The dive waits meanwhile, since nothing here makes it tick.
 fn ask_for_room() {
   ui.text("Please make the terminal at least {min_columns} by {min_rows}, or press Q to quit.")
+  if is_typed('Q') { ui.quit() }
+}
+
+fn welcome(edit app: App) {
+  // The timer's only job is to keep the animals pulsing.
+  _ = ui.every("pulse", 100ms)
+  seconds = ui.elapsed().float_seconds()
+  ui.canvas((edit frame) => briefing.draw(edit frame, seconds))
+  ui.label(
+    "Press Enter to dive at site {app.site}, or Q to quit.",
+    style: Style { bold: true },
+    align: :center,
+  )
+  if ui.is_pressed(:enter) { app.stage = :diving }
   if is_typed('Q') { ui.quit() }
 }
 

@@ -1,7 +1,10 @@
 // A Session runs the view with no terminal.
 import ./autopilot
 
-type Game { app: App = App.new(1), session: ui.Session = ui.Session.new((80, 24)) }
+type Game {
+  app: App = App { ..App.new(1), stage: :diving },
+  session: ui.Session = ui.Session.new((80, 24)),
+}
 
 fn Game.screen(edit self) -> Text {
   @session.render((edit provider) => with ui.View = edit provider { show(edit @app) }).text()
@@ -99,4 +102,22 @@ test "the arm's keys don't dismiss the list, but R and N start a fresh dive" {
   expect game.press("peasdfjk \r").contains("Site 1")
   (key, site) = each(("r", 1), ("n", 2))
   expect game.press(key).contains("4:00") and Int(game.app.site) == site
+}
+
+test "the briefing names each species and costs no battery" {
+  var game = Game { app: App.new(1) }
+  screen = game.wait(2s)
+  expect creature.Species.all.all(species => screen.contains(species.title))
+  expect screen.contains("until it's") and screen.contains("twice to sweep and three")
+  expect game.press("\r").contains("4:00")
+}
+
+test "no keys or terminal size can break a screen" (keys: List<u8>, wider: u8, taller: u8) {
+  var game = Game { app: App.new(1) }
+  game.session.resize((78 + Int(wider % 64), 22 + Int(taller % 32)))
+  choices = ["a", "s", "d", "f", "j", "k", " ", "\r", "p", "e", "r", "n", "\x1b[B", "\x1b[F"]
+  for key in keys.first_items(12) {
+    expect not game.press(choices[key % choices.size]).is_blank()
+    game.session.advance(tick)
+  }
 }

@@ -25,14 +25,16 @@ fn main() {
     input_permit: exec.any_input(),
   }
 
-  // To pass arguments, write "{program} ARG" in place of `program`.
   :started(child) = exec.start(program, options) else panic("it didn't start")
   terminal = Exec.stream(child, :input) else panic("it has no terminal")
   var screen = tui.Pane.new(80, 24, 0)
-  wait_for(terminal, edit screen, "shoulder")
-  terminal.add("a".bytes)
-  wait_for(terminal, edit screen, "creep")
-  terminal.add("qeq".bytes)
+  wait_for(terminal, edit screen, "dive at site")
+  terminal.add("\ra".bytes)
+  wait_for(terminal, edit screen, "--<|--- S creep")
+  wait_for(terminal, edit screen, "3:59")
+  terminal.add("pe".bytes)
+  wait_for(terminal, edit screen, "0 specimens")
+  terminal.add("q".bytes)
 
   // Read to the end, since it can't end while the terminal's buffer is full.
   while tasks.limit_waits(10s, () => terminal.next()) is not none {}

@@ -19,6 +19,9 @@ const spoiled_arrows = ['⇒', '⇗', '⇑', '⇖', '⇐', '⇙', '⇓', '⇘']
 
 const margin = 8.0
 
+// In dots to a centimeter. Any closer, and the arrows are too far apart to read as a current.
+const closest_zoom = 1.5
+
 pub fn draw(edit frame: Frame, entry: Entry) {
   animal = entry.animal()
   peak = animal.track.peak else {
@@ -49,7 +52,9 @@ pub fn draw(edit frame: Frame, entry: Entry) {
 fn framing(frame: Frame, points: [Vec]) -> Picture {
   var low = points[0], high = points[0]
   for point in points { (low, high) = (low.min(point), high.max(point)) }
-  Picture.new(frame.columns, frame.rows, low - margin, high + margin)
+  middle = (low + high) / 2
+  reach = (high - middle + margin).max(vec(F64(frame.columns), F64(frame.rows * 2)) / closest_zoom)
+  Picture.new(frame.columns, frame.rows, middle - reach, middle + reach)
 }
 
 fn arrow(velocity: Vec, effect: Effect) -> (Char, Tint) {
@@ -61,11 +66,11 @@ fn arrow(velocity: Vec, effect: Effect) -> (Char, Tint) {
   }
 }
 
-// Draws a short streak along the water in every few cells, which is longer where that was faster.
+// Draws a short streak along the water in every other cell, which is longer where that was faster.
 fn draw_eddies(edit view: Picture, peak: Peak) {
   for (cell, velocity) in peak.velocities {
-    if cell.row % 2 != 0 or (cell.column + cell.row / 2) % 2 != 0 { continue }
-    length = min(velocity.length(), 6.0)
+    if (cell.column + cell.row) % 2 != 0 { continue }
+    length = min(1.5 * velocity.length().sqrt(), 4.0)
     view.line(cell.middle(), cell.middle() + velocity.normalize_or_zero() * length, eddy_ink)
   }
 }

@@ -73,8 +73,9 @@ fn draw_snow(edit view: Picture, dive: Dive) {
   }
 }
 
+// The bed runs on past the sea's edges, to fill a wide terminal.
 fn draw_seabed(edit view: Picture) {
-  for step in 0..160 {
+  for step in -160..320 {
     x = F64(step) + 0.5
     view.dot(vec(x, -1.4 + (x * 0.31).sin() * 0.7 + (x * 0.83).sin() * 0.5), sand)
   }

@@ -32,6 +32,7 @@ pub fn draw(edit frame: Frame, entry: Entry) {
   at = if entry is :sealed(specimen) { specimen.jar } else { peak.jar }
   var view = framing(frame, animal.track.trail + at.corners())
   draw_eddies(edit view, peak)
+  view.recede()
   view.path(at.corners(), glass)
   ink = sprite.ink_of(animal.species)
   for point in animal.track.trail { view.dot(point, ink) }
@@ -42,9 +43,9 @@ pub fn draw(edit frame: Frame, entry: Entry) {
     view.mark(mapped.key.middle(), glyph, arrow_ink)
   }
 
-  for point in animal.track.darts { view.mark(point, '!', dart_ink) }
   if animal.track.trail.first() is some(start) { view.mark(start, 'o', ink) }
   if animal.track.trail.last() is some(end) { view.mark(end, '@', ink) }
+  for point in animal.track.darts { view.mark(point, '!', dart_ink) }
   view.paint(edit frame, _ => paper)
 }
 

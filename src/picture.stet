@@ -21,7 +21,7 @@ pub fn color_of(shade: Tint) -> Color {
 }
 
 // A character has one color, so it takes that of the last thing drawn in it.
-// That also sweeps away its `grains`, which are a veil's stipple.
+// That also sweeps away its `grains`, which are the dots of the background.
 data Cell { dots: u8 = 0, grains: u8 = 0, symbol: Char? = none, ink: Tint = tint(0.0, 0.0, 0.0) }
 
 // `scale` is in dots to a centimeter, and `top_left` is a point in the sea.
@@ -78,6 +78,12 @@ fn Picture.middle_of(self, index: Int) -> Vec {
   @top_left + vec(F64(index % @columns * 2 + 1), -F64(index / @columns * 4 + 2)) / @scale
 }
 
+// Makes all that's been drawn so far the background, which gives way to whatever comes next
+// instead of taking on its color.
+pub fn Picture.recede(edit self) {
+  for edit cell in @cells { (cell.dots, cell.grains) = (0, cell.grains | cell.dots) }
+}
+
 // Fades what's been drawn so far into a stipple. `density` is from 0 to 1 at each point of the sea.
 pub fn Picture.veil(edit self, ink: Tint, density: fn(Vec) -> F64) {
   for index in 0..@cells.size {
@@ -91,13 +97,11 @@ pub fn Picture.veil(edit self, ink: Tint, density: fn(Vec) -> F64) {
       if scatter.chance(thickness * 0.3) { grains |= u8(1 << bit) }
     }
 
-    cell = @cells[index]
-    seen = cell.dots & ~hidden
-    @cells[index] = Cell {
-      dots: seen,
-      grains,
-      ink: if seen == 0 { ink } else { cell.ink.mix(ink, thickness) },
-    }
+    edit cell = @cells[index]
+    cell.dots &= ~hidden
+    cell.grains &= ~hidden
+    cell.ink = if (cell.dots | cell.grains) == 0 { ink } else { cell.ink.mix(ink, thickness) }
+    cell.grains |= grains
   }
 }
 

@@ -31,3 +31,11 @@ test "a full veil hides a line, and no veil leaves it alone" {
   blank.veil(white, _ => 1.0)
   expect lined.lines() == blank.lines()
 }
+
+test "the background gives way in each character that's drawn over" {
+  var picture = small_picture()
+  picture.line(vec(0.5, 7.5), vec(5.5, 7.5), white)
+  picture.recede()
+  picture.dot(vec(2.5, 4.5), white)
+  expect picture.lines()[0] == "⠉⡀⠉"
+}

@@ -33,13 +33,14 @@ pub fn draw(edit frame: Frame, dive: Dive) {
   draw_snow(edit view, dive)
   draw_seabed(edit view)
   draw_submersible(edit view)
+  draw_guide(edit view, dive.arm)
+  view.recede()
   for animal in dive.free {
     sprite.draw(edit view, animal, F64(dive.ticks) * sea.tick_seconds)
   }
 
   // The pilot always knows where the arm is, so silt doesn't hide that.
   view.veil(sand, point => murk_at(dive, point))
-  draw_guide(edit view, dive.arm)
   draw_arm(edit view, dive.arm.pose())
   draw_open_jar(edit view, dive)
   draw_stowing(edit view, dive)

@@ -85,6 +85,9 @@ pub fn is_wholly_inside(animal: Creature, at: Jar) -> Bool {
 // Returns none while the dive goes on, which it does until the last jar has been stowed.
 pub fn Dive.ending(self) -> Ending? {
   claim if @ticks == battery_ticks { result is not none }
+  claim if @ticks < battery_ticks and @specimens.size < jar_count and not @has_surfaced {
+    result is none
+  }
 
   if @specimens.size == jar_count and @lid_wait == 0 { return :jars_full }
   if @ticks == battery_ticks { return :battery_flat }

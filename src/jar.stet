@@ -40,6 +40,10 @@ pub fn encloses(center: Vec, radius: F64) -> Bool {
     }
   }
 
+  // A body that has room to spare all round is never refused.
+  spec reach = radius + 1e-9
+  claim if reach <= center.x <= depth - reach and center.y.abs() <= half_width - reach { result }
+
   0.0 <= center.x - radius
     and center.x + radius <= depth
     and -half_width <= center.y - radius

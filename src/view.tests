@@ -121,3 +121,20 @@ test "no keys or terminal size can break a screen" (keys: List<u8>, wider: u8, t
     game.session.advance(tick)
   }
 }
+
+test "the keys alone can catch the glass squid, and it's on the list" {
+  set_time_limit(120s)
+  var game = Game {}
+  for (keys, time) in [("sd", 7s), ("f", 2500ms), ("d", 4s)] {
+    _ = game.press(keys)
+    _ = game.wait(time)
+  }
+
+  for _ in 0..40 {
+    if game.wait(tick).contains("Wholly inside") { break }
+  }
+
+  screen = game.press("\r")
+  expect screen.contains("Glass squid sealed.") and screen.contains("[*][ ][ ][ ][ ]    Score 60")
+  expect game.press("pe").contains("1 Glass squid 0:15 60 clear")
+}

@@ -17,3 +17,19 @@
    water and frightens it.
 6. The dive ends when the battery does, and nothing is caught after that.
 7. The specimen list and the map tell what really happened.
+
+## Other rules
+- An animal's own cell is the 4 cm square that its center is in. Its body is a circle.
+- The glass is solid. The arm and the hull aren't, so animals pass beside them and each other.
+- The sea's edges turn animals back, but the glass can press one a little way past them.
+- A dart lasts a second, and heads away from the jar's base.
+- Shutting the lid squirts water out of the mouth. The lid then takes 1.5 seconds to open, during
+  which it can't be shut again, and isn't solid.
+- A joint lets go of its lever at its end stop, or when the jar meets the seabed.
+- A steady tide circles each site. It never frightens anything.
+- The battery runs down with time alone. It waits during a pause, and while the terminal is too
+  small. The dive also ends when the fifth jar has been stowed.
+- A map covers the times when its animal was within 28 cm of the mouth, darting, or in water faster
+  than any tide. A current helped if it ran toward the jar's middle, and spoiled the catch if it ran
+  away or caused a dart. Each cell shows a current that caused a dart, or else its fastest.
+- The list gives each catch's time from the start of the dive. Nothing is saved between dives.

@@ -7,6 +7,11 @@ test "a straight arm points the jar up" {
   expect (jar.mouth() - vec(80.0, 78.0)).length() < 1e-9
 }
 
+test "the jar's facing has length 1, as its frame needs" (shoulder: i8, elbow: i16, wrist: i16) {
+  facing = Arm.new(F64(shoulder), F64(elbow), F64(wrist)).pose().jar.facing
+  expect facing.length_squared().is_near(1.0, 1e-12) and facing.max_abs_component() <= 1.0
+}
+
 test "a lever goes up to its top notch, and the other key stops it" {
   var arm = Arm.new()
   for expected in [-1, -2, -3, -3] {

@@ -52,6 +52,8 @@ pub type Dive {
   claim @specimens.size <= jar_count and @ticks <= battery_ticks
   // Every catch was made while there was some battery left.
   claim every sealed in @specimens { sealed.ticks < battery_ticks }
+  // No sealed jar has any of its animal sticking out.
+  claim every sealed in @specimens { fits(sealed.animal, sealed.jar) }
 
 // A site is a seed, which decides the tide and where the animals start.
 pub fn Dive.new(site: Int) -> Dive {
@@ -78,7 +80,22 @@ fn scatter(edit rng: Rng, start: Jar) -> List<Creature> {
 
 pub fn Dive.flow_at(self, point: Vec) -> Flow { @water.flow(field.cell_at(point)) }
 
+// What the claims mean by "wholly inside": a body of the animal's own radius, at its own place,
+// is past neither the base, the mouth nor a side. It shares no test with the code that it judges.
+pub spec fn fits(animal: Creature, at: Jar) -> Bool {
+  offset = animal.position - at.base
+  along = offset.dot(at.facing)
+  across = offset.dot(at.facing.perpendicular())
+  radius = animal.species.radius
+  along - radius >= 0.0
+    and along + radius <= jar.depth
+    and across - radius >= -jar.half_width
+    and across + radius <= jar.half_width
+}
+
 pub fn is_wholly_inside(animal: Creature, at: Jar) -> Bool {
+  claim result == fits(animal, at)
+
   jar.encloses(at.to_local(animal.position), animal.species.radius)
 }
 
@@ -119,12 +136,31 @@ fn deepest_inside(animals: [Creature], at: Jar) -> Size? {
     index < animals.size and is_wholly_inside(animals[index], at)
   }
 
+  claim if result is some(index) {
+    every animal in animals {
+      if fits(animal, at) {
+        at.to_local(animals[index].position).x <= at.to_local(animal.position).x
+      }
+    }
+  }
+
   claim if result is none {
     every animal in animals { not is_wholly_inside(animal, at) }
   }
 
   var deepest: Size? = none
   for index, animal in animals {
+    // The prover finds this by itself, but takes far longer.
+    invariant if deepest is some(best) {
+      best < index and fits(animals[best], at) and every seen in animals[..index] {
+        if fits(seen, at) {
+          at.to_local(animals[best].position).x <= at.to_local(seen.position).x
+        }
+      }
+    } else {
+      every seen in animals[..index] { not fits(seen, at) }
+    }
+
     if not is_wholly_inside(animal, at) { continue }
     if deepest is some(best)
         and at.to_local(animals[best].position).x <= at.to_local(animal.position).x {
@@ -138,6 +174,8 @@ fn deepest_inside(animals: [Creature], at: Jar) -> Size? {
 }
 
 pub fn Dive.would_catch(self) -> Bool {
+  claim result == (@can_shut_lid() and @free.any(animal => fits(animal, @arm.pose().jar)))
+
   @can_shut_lid() and deepest_inside(@free, @arm.pose().jar) is not none
 }
 
@@ -146,18 +184,26 @@ pub fn Dive.shut_lid(edit self) -> Snap {
 
   // An open lid catches something exactly when an animal is wholly inside.
   claim (result is :caught(_))
-    == ((old self).can_shut_lid() and (old @free).any(animal => is_wholly_inside(animal, at)))
+    == ((old self).can_shut_lid() and (old @free).any(animal => fits(animal, at)))
 
   // A catch moves one animal that was wholly inside from the sea to a new jar, and no other.
   claim if result is :caught(species) {
     any index in 0..(old @free).size {
-      is_wholly_inside((old @free)[index], at)
+      fits((old @free)[index], at)
         and (old @free)[index].species == species
         and identical(@free, (old @free)[..index] + (old @free)[index + 1..])
         and @specimens.size == (old @specimens).size + 1
         and identical(@specimens[..(old @specimens).size], (old @specimens)[..])
         and identical(@specimens[(old @specimens).size].animal, (old @free)[index])
     }
+  }
+
+  // The jar's label says when and where the lid shut, and whether its animal was in silt.
+  claim if result is :caught(_) {
+    @specimens.last() is some(sealed)
+      and sealed.ticks == old @ticks
+      and identical(sealed.jar, at)
+      and sealed.is_silty == (old @silt).is_cloudy(sealed.animal.position)
   }
 
   claim if result is not :caught(_) {

@@ -26,6 +26,17 @@ pub fn Jar.to_local(self, point: Vec) -> Vec {
   vec(offset.dot(@facing), offset.dot(@facing.perpendicular()))
 }
 
+// The glass is drawn by `to_sea` and a catch is judged by `to_local`, so the two have to agree.
+pub proof fn frames_agree(at: Jar, local: Vec) {
+  require at.base.x.abs() <= 200.0, at.base.y.abs() <= 200.0
+  require local.x.abs() <= 200.0, local.y.abs() <= 200.0
+  require at.facing.x.abs() <= 1.0, at.facing.y.abs() <= 1.0
+  require (at.facing.length_squared() - 1.0).abs() <= 1e-12
+
+  claim (at.to_local(at.to_sea(local)).x - local.x).abs() <= 1e-9
+  claim (at.to_local(at.to_sea(local)).y - local.y).abs() <= 1e-9
+}
+
 // Returns the corners of the glass, from one lip round to the other.
 pub fn Jar.corners(self) -> List<Vec> { outline.map(corner => @to_sea(corner)) }
 

@@ -6,6 +6,8 @@
 - **What if two animals are wholly inside when the lid shuts?** The jar keeps the deeper one, and
   the other stays free.
 - **Does a miss use up a jar?** No, since that jar would hold none. The lid opens again.
+- **What gives when the jar squeezes an animal against the seabed, or the top of the sea?** The
+  edge gives 3 cm, which is a third of the smallest body, and then the arm stops.
 
 ## Rules that must always hold
 1. A catch counts only if the animal is wholly inside when the lid shuts, and then it always does.
@@ -17,11 +19,13 @@
    water and frightens it.
 6. The dive ends when the battery does, and nothing is caught after that.
 7. The specimen list and the map tell what really happened.
+8. No part of an animal is ever more than 3 cm past the sea's edge.
 
 ## Other rules
 - An animal's own cell is the 4 cm square that its center is in. Its body is a circle.
 - The glass is solid. The arm and the hull aren't, so animals pass beside them and each other.
-- The sea's edges turn animals back, but the glass can press one a little way past them.
+- The sea's edges turn animals back, but the glass can press one a little way past them. If it
+  would press one further than rule 8 allows, the whole arm stops and lets go of its levers.
 - A dart lasts a second, and heads away from the jar's base.
 - Shutting the lid squirts water out of the mouth. The lid then takes 1.5 seconds to open, during
   which it can't be shut again, and isn't solid.

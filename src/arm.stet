@@ -54,6 +54,11 @@ pub fn Arm.stop(edit self) {
   for edit motor in @motors { motor.lever = 0 }
 }
 
+// Lets go of every lever, and unlike `stop`, doesn't coast.
+pub fn Arm.halt(edit self) {
+  for edit motor in @motors { motor = Motor { angle: motor.angle } }
+}
+
 pub fn Arm.pose(self) -> Pose {
   upper_arm = 90.0 + @motor(:shoulder).angle
   forearm = upper_arm + @motor(:elbow).angle

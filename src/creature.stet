@@ -63,9 +63,3 @@ pub fn Creature.tick(edit self, flow: Flow, threat: Vec) {
     }
   }
 }
-
-// Returns the nearest place to its own where all of the animal is in the sea.
-pub fn Creature.within_sea(self) -> Vec {
-  margin = vec(@species.radius, @species.radius)
-  @position.max(margin).min(vec(sea.width, sea.height) - margin)
-}

@@ -1,6 +1,7 @@
 // One dive: everything in the sea, and how it moves on in each tick.
 import random { Rng }
 import ./arm { Arm, Pose }
+import ./barriers { is_in_bounds }
 import ./creature { Creature, Species }
 import ./field
 import ./jar { Jar }
@@ -54,6 +55,7 @@ pub type Dive {
   claim every sealed in @specimens { sealed.ticks < battery_ticks }
   // No sealed jar has any of its animal sticking out.
   claim every sealed in @specimens { fits(sealed.animal, sealed.jar) }
+  claim every animal in @free { is_in_bounds(animal.species, animal.position) }
 
 // A site is a seed, which decides the tide and where the animals start.
 pub fn Dive.new(site: Int) -> Dive {
@@ -66,12 +68,15 @@ pub fn Dive.new(site: Int) -> Dive {
 
 // Spreads the animals in a fan round the shoulder, within reach and clear of the jar.
 fn scatter(edit rng: Rng, start: Jar) -> List<Creature> {
+  claim every animal in result { is_in_bounds(animal.species, animal.position) }
+
   var order = copy population, animals = List<Creature>()
   rng.shuffle(edit order)
   for index, species in order {
     outward = sea.heading(5.0 + 170.0 * (F64(index) + 0.3 + 0.4 * rng.float()) / F64(order.size))
     var position = arm.shoulder_mount + outward * (38.0 + 17.0 * rng.float())
     while (position - start.middle()).length() < jar.depth { position += outward }
+    if not barriers.has_room(species, position) { panic("the fan lies within the sea") }
     animals.push(Creature { species, position })
   }
 
@@ -240,7 +245,7 @@ pub fn Dive.tick(edit self) {
 
   if @ending() is not none { return }
   before = @arm.pose()
-  @arm.tick()
+  move_arm(edit @arm, @free)
   after = @arm.pose()
   var pushes = paddles(before, after)
   if @lid_wait > lid_ticks - squirt_ticks { pushes += squirt(after.jar) }
@@ -253,14 +258,32 @@ pub fn Dive.tick(edit self) {
   @ticks += 1
 }
 
-// The glass has the last word, so it can press an animal a little way past the edge of the sea.
+fn move_arm(edit driven: Arm, animals: [Creature]) {
+  // The jar either stays where it is, or leaves every animal room to get out of its way.
+  spec start = (old driven).pose().jar
+  claim identical(driven.pose().jar, start)
+    or every animal in animals { not barriers.is_pinned(animal, start, driven.pose().jar) }
+
+  var moved = copy driven
+  moved.tick()
+  (before, after) = (driven.pose().jar, moved.pose().jar)
+  if animals.any(animal => barriers.is_pinned(animal, before, after)) {
+    driven.halt()
+  } else {
+    driven = moved
+  }
+}
+
 fn move_animal(edit animal: Creature, water: Water, before: Jar, after: Jar) {
+  claim animal.species == old animal.species
+  claim if is_in_bounds(animal.species, old animal.position) {
+    is_in_bounds(animal.species, animal.position)
+  }
+
   start = animal.position
   was_darting = animal.motion is :darting(_, _)
   animal.tick(water.flow(field.cell_at(start)), after.base)
-  slid =
-    jar.slide(before.to_local(start), after.to_local(animal.within_sea()), animal.species.radius)
-  animal.position = after.to_sea(slid)
+  animal.position = barriers.landing(animal.species, start, animal.position, before, after)
 
   activity: Activity = if was_darting {
     :darting

@@ -39,7 +39,7 @@ test "every animal starts in the sea, clear of the jar" (site: u32) {
   dive = Dive.new(site)
   expect dive.free.map(animal => Int(animal.species)).sorted() == [0, 0, 1, 2, 2, 3, 4]
   for animal in dive.free {
-    expect animal.position == animal.within_sea()
+    expect animal.position == barriers.within_sea(animal.species, animal.position)
     expect (animal.position - dive.arm.pose().jar.middle()).length() >= jar.depth
   }
 }
@@ -272,4 +272,85 @@ test "every dart is on its animal's track" {
 
   expect dive.free.any(animal => animal.darts > 1)
   expect dive.free.all(animal => animal.track.darts.size == animal.darts)
+}
+
+// Returns how far the body reaches past the nearest edge, which is negative if it's clear of that.
+fn past_edge(animal: Creature) -> F64 {
+  from_middle = (animal.position - vec(80.0, 38.0)).abs()
+  max(from_middle.x - 80.0, from_middle.y - 38.0) + animal.species.radius
+}
+
+fn Dive.is_clear_of_glass(self, animal: Creature) -> Bool {
+  local = @arm.pose().jar.to_local(animal.position)
+  from_side = vec(local.x - local.x.clamp(0.0, 19.0), local.y.abs() - 8.5)
+  from_base = vec(local.x, max(local.y.abs() - 8.5, 0.0))
+  min(from_side.length(), from_base.length()) >= animal.species.radius
+}
+
+test "the arm stops before it buries an animal in the seabed, and can then back off" {
+  species = each(Species.all)
+  var dive = empty_sea(Arm.new(-78.0, 0.0, -7.0))
+  dive.free.push(Creature { species, position: vec(133.0, species.radius) })
+  for _ in 0..each(1, 2) { dive.arm.push_lever(:shoulder, :clockwise) }
+  while dive.arm.motor(:shoulder).lever != 0 {
+    dive.tick()
+    expect past_edge(dive.free[0]) <= 3.0 and dive.is_clear_of_glass(dive.free[0])
+  }
+
+  expect past_edge(dive.free[0]) > 2.0
+  dive.arm.push_lever(:shoulder, :anticlockwise)
+  dive.run(3)
+  expect dive.arm.motor(:shoulder).lever == 1 and past_edge(dive.free[0]) < 1e-9
+}
+
+test "an edge stops a darting animal, with all of it still in the sea" {
+  (position, direction) = each(
+    (vec(10.0, 40.0), vec(-1.0, 0.0)),
+    (vec(150.0, 40.0), vec(1.0, 0.0)),
+    (vec(20.0, 10.0), vec(0.0, -1.0)),
+    (vec(20.0, 66.0), vec(0.0, 1.0)),
+  )
+
+  var dive = empty_sea()
+  dive.free.push(Creature { species: :salp, position, motion: :darting(direction, 20) })
+  dive.run(1)
+  expect past_edge(dive.free[0]).is_near(0.0, 1e-9)
+}
+
+// Animals line the seabed and the top of the sea, where the jar can squeeze them.
+fn crowded_edges() -> Dive {
+  var dive = empty_sea()
+  for index in 0..15 {
+    species = Species.all[index % 5]
+    for y in [species.radius, sea.height - species.radius] {
+      dive.free.push(Creature { species, position: vec(10.0 + 10.0 * F64(index), y) })
+    }
+  }
+
+  dive
+}
+
+test "random keys never squeeze an animal into the glass, or more than 3 cm past an edge" {
+  set_time_limit(120s)
+  var hard_squeezes = 0
+  for seed in 0..16 {
+    var dive = crowded_edges(), rng = random.new(seed)
+    for _ in 0..600 {
+      if rng.chance(0.2) {
+        dive.arm.push_lever(Joint.all[rng.below(3)], arm.Turn.all[rng.below(2)])
+      }
+
+      before = dive.in_jar_frame()
+      dive.tick()
+      expect dive.free.all(animal => past_edge(animal) <= 3.0 and dive.is_clear_of_glass(animal))
+      hard_squeezes += dive.free.count(animal => past_edge(animal) > 2.5)
+      for index, after in dive.in_jar_frame() {
+        if is_within_glass(before[index]) != is_within_glass(after) {
+          expect max(before[index].x, after.x) >= 19.0 and min(before[index].x, after.x) > 10.0
+        }
+      }
+    }
+  }
+
+  expect hard_squeezes >= 10
 }

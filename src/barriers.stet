@@ -1,0 +1,52 @@
+// What stops an animal: the jar's glass and the sea's edges. The glass never gives way. An edge
+// gives a little when an animal is squeezed between the two, and after that the arm has to stop.
+import ./creature { Creature, Species }
+import ./jar { Jar }
+import ./sea { Vec, vec }
+
+// How far the glass can press a body past an edge. It's less than any radius, so an animal's center
+// is always in the sea, and has a cell of its own.
+const edge_give = 3.0
+
+// Returns the nearest place to `center` where all of the body is in the sea.
+pub fn within_sea(species: Species, center: Vec) -> Vec {
+  margin = vec(species.radius, species.radius)
+  center.max(margin).min(vec(sea.width, sea.height) - margin)
+}
+
+// No part of the body is more than 3 cm past an edge of the sea.
+pub spec fn is_in_bounds(species: Species, center: Vec) -> Bool {
+  opaque
+  inset = species.radius - 3.0
+  inset <= center.x <= sea.width - inset and inset <= center.y <= sea.height - inset
+}
+
+pub fn has_room(species: Species, center: Vec) -> Bool {
+  claim result == is_in_bounds(species, center)
+
+  margin = species.radius - edge_give
+  margin <= center.x <= sea.width - margin and margin <= center.y <= sea.height - margin
+}
+
+// Says whether this move of the jar would press the animal further than an edge gives.
+pub fn is_pinned(animal: Creature, before: Jar, after: Jar) -> Bool {
+  shoved = along_glass(animal.species, animal.position, animal.position, before, after)
+  not has_room(animal.species, shoved)
+}
+
+// Returns where an animal ends up if it heads from `start` for `goal` while the jar moves.
+pub fn landing(species: Species, start: Vec, goal: Vec, before: Jar, after: Jar) -> Vec {
+  claim if is_in_bounds(species, start) { is_in_bounds(species, result) }
+
+  slid = along_glass(species, start, within_sea(species, goal), before, after)
+  if has_room(species, slid) { return slid }
+
+  // It's wedged, so only the glass moves it. If there's no room even for that, then it's pinned, so
+  // the jar has been stopped and it can stay where it is.
+  shoved = along_glass(species, start, start, before, after)
+  if has_room(species, shoved) { shoved } else { start }
+}
+
+fn along_glass(species: Species, start: Vec, goal: Vec, before: Jar, after: Jar) -> Vec {
+  after.to_sea(jar.slide(before.to_local(start), after.to_local(goal), species.radius))
+}

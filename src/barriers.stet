@@ -28,6 +28,12 @@ pub fn has_room(species: Species, center: Vec) -> Bool {
   margin <= center.x <= sea.width - margin and margin <= center.y <= sea.height - margin
 }
 
+pub proof fn center_stays_in_sea(species: Species, center: Vec) {
+  require is_in_bounds(species, center)
+
+  claim 0.0 <= center.x < sea.width and 0.0 <= center.y < sea.height
+}
+
 // Says whether this move of the jar would press the animal further than an edge gives.
 pub fn is_pinned(animal: Creature, before: Jar, after: Jar) -> Bool {
   shoved = along_glass(animal.species, animal.position, animal.position, before, after)
@@ -37,6 +43,14 @@ pub fn is_pinned(animal: Creature, before: Jar, after: Jar) -> Bool {
 // Returns where an animal ends up if it heads from `start` for `goal` while the jar moves.
 pub fn landing(species: Species, start: Vec, goal: Vec, before: Jar, after: Jar) -> Vec {
   claim if is_in_bounds(species, start) { is_in_bounds(species, result) }
+
+  // Away from the jar and the edges, nothing holds it back.
+  spec radius = species.radius
+  claim if jar.passes_by(before.to_local(start), after.to_local(goal), radius)
+      and radius < goal.x < sea.width - radius
+      and radius < goal.y < sea.height - radius {
+    identical(result, goal)
+  }
 
   slid = along_glass(species, start, within_sea(species, goal), before, after)
   if has_room(species, slid) { return slid }
@@ -48,5 +62,7 @@ pub fn landing(species: Species, start: Vec, goal: Vec, before: Jar, after: Jar)
 }
 
 fn along_glass(species: Species, start: Vec, goal: Vec, before: Jar, after: Jar) -> Vec {
-  after.to_sea(jar.slide(before.to_local(start), after.to_local(goal), species.radius))
+  (from, to) = (before.to_local(start), after.to_local(goal))
+  if jar.passes_by(from, to, species.radius) { return goal }
+  after.to_sea(jar.slide(from, to, species.radius))
 }

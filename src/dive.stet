@@ -230,7 +230,34 @@ pub fn Dive.shut_lid(edit self) -> Snap {
   :caught(animal.species)
 }
 
+// Says whether an animal obeyed the water in its own cell for a tick, while the jar moved from
+// `before` to `after`. One that was drifting starts a dart exactly when that water's change exceeds
+// its tolerance. Either way it goes with that water, as far as the glass and the edges let it.
+spec fn follows_own_water(
+  was: Creature,
+  now: Creature,
+  water: Water,
+  before: Jar,
+  after: Jar,
+) -> Bool {
+  opaque
+  own = water.flow(field.cell_at(was.position))
+  is_startled = own.change > was.species.tolerance
+  goal = was.position + own.velocity * sea.tick_seconds
+  if was.motion is not :drifting { return now.darts == was.darts }
+  (now.motion is :darting(_, _)) == is_startled
+    and now.darts == was.darts + (if is_startled { 1 } else { 0 })
+    and identical(now.position, barriers.landing(was.species, was.position, goal, before, after))
+}
+
 pub fn Dive.tick(edit self) {
+  claim if (old self).ending() is none {
+    every index, was in old @free {
+      index < @free.size
+        and follows_own_water(was, @free[index], @water, (old @arm).pose().jar, @arm.pose().jar)
+    }
+  }
+
   // Only the lid catches anything, and no animal comes or goes by itself.
   claim identical(@specimens, old @specimens)
   claim @free.size == (old @free).size
@@ -276,6 +303,7 @@ fn move_arm(edit driven: Arm, animals: [Creature]) {
 
 fn move_animal(edit animal: Creature, water: Water, before: Jar, after: Jar) {
   claim animal.species == old animal.species
+  claim follows_own_water(old animal, animal, water, before, after)
   claim if is_in_bounds(animal.species, old animal.position) {
     is_in_bounds(animal.species, animal.position)
   }

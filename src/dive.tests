@@ -202,6 +202,13 @@ test "a rush frightens any species before it's inside" {
   expect dive.free[0].darts == 1 and not dive.would_catch()
 }
 
+test "a dart heads straight away from the jar's base" {
+  var dive = stalking(:glass_squid, 3)
+  dive.close_in()
+  away = (dive.free[0].position - dive.arm.pose().jar.base).normalize_or_zero()
+  expect dive.free[0].motion is :darting(direction, _) and (direction - away).length() < 1e-9
+}
+
 test "a sweep of the arm behind an animal wafts it toward the jar" {
   var dive = empty_sea(Arm.new(50.0, -30.0, -100.0))
   start = vec(65.0, 34.0)

@@ -12,6 +12,13 @@ pub data Cell { column: Column, row: Row }
 
 // A point outside the sea belongs to the nearest cell.
 pub fn cell_at(point: Vec) -> Cell {
+  // A point in the sea is in the 4 cm square of its cell.
+  claim if 0.0 <= point.x < sea.width {
+    F64(result.column) <= point.x / 4.0 < F64(result.column) + 1.0
+  }
+
+  claim if 0.0 <= point.y < sea.height { F64(result.row) <= point.y / 4.0 < F64(result.row) + 1.0 }
+
   Cell {
     column: (point.x / cell_size).floor().to_int_clamped(0, columns - 1),
     row: (point.y / cell_size).floor().to_int_clamped(0, rows - 1),

@@ -67,6 +67,17 @@ const slide_step = 1.0
 // The glass holds a body this far off, so that rounding can't leave it touching.
 const clearance = 0.02
 
+// Says whether a round body keeps to one side of the whole jar as it goes between two points in the
+// jar's frame, so that the glass can't touch it.
+pub fn passes_by(from: Vec, to: Vec, radius: F64) -> Bool {
+  reach = radius + clearance
+  (low, high) = (from.min(to), from.max(to))
+  high.x < -reach
+    or low.x > depth + reach
+    or high.y < -half_width - reach
+    or low.y > half_width + reach
+}
+
 // Returns where a round body ends up if it heads from one point to another in the jar's frame, and
 // slides along any glass that's in its way.
 pub fn slide(from: Vec, to: Vec, radius: F64) -> Vec {

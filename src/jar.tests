@@ -27,3 +27,21 @@ test "a body is inside only when none of it sticks out" {
 test "a body that rests in a corner is inside" {
   expect encloses(slide(vec(10.0, 0.0), vec(-10.0, each(-20.0, 20.0)), 6.0), 6.0)
 }
+
+test "a body that passes by is one that the glass wouldn't have moved" {
+  radius = each(4.5, 6.0)
+  var spots = List<Vec>()
+  for gap in [radius - 0.5, radius + 0.01, radius + 0.03] {
+    for x in [-gap, 9.0, 19.0 + gap] {
+      for y in [-8.5 - gap, -8.5, 0.0, 8.5, 8.5 + gap] { spots.push(vec(x, y)) }
+    }
+  }
+
+  for from in spots {
+    clear_by = max((from.x - 9.5).abs() - 9.5, from.y.abs() - 8.5) - radius
+    expect passes_by(from, from, radius) == (clear_by > 0.02)
+    for to in spots.filter(spot => passes_by(from, spot, radius)) {
+      expect (slide(from, to, radius) - to).length() < 1e-9
+    }
+  }
+}

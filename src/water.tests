@@ -56,3 +56,15 @@ test "the tide is slow and never changes" (seed: u32, cell: Cell) {
   water.tick([])
   expect water.flow(cell).change == 0.0 and water.velocity(cell).length() < 1.5
 }
+
+test "a cell's change is how far its flow is from its own average over the last half second" {
+  cell = field.cell_at(middle + each(vec(0.0, 0.0), vec(8.0, 4.0), vec(-4.0, -12.0)))
+  var rng = random.new(1), water = Water.with_tide(edit rng), average = water.velocity(cell)
+  for tick in 0..40 {
+    average = average.mix(water.velocity(cell), 0.1)
+    water.tick([Paddle { position: middle, velocity: sea.heading(F64(tick) * 9.0) * 20.0 }])
+    flow = water.flow(cell)
+    expect flow.velocity == water.velocity(cell)
+    expect flow.change > 0.0 and flow.change.is_near((flow.velocity - average).length(), 1e-9)
+  }
+}

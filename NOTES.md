@@ -20,6 +20,7 @@
 6. The dive ends when the battery does, and nothing is caught after that.
 7. The specimen list and the map tell what really happened.
 8. No part of an animal is ever more than 3 cm past the sea's edge.
+9. "Wholly inside. Press Enter!" shows exactly when Enter would catch.
 
 ## Other rules
 - An animal's own cell is the 4 cm square that its center is in. Its body is a circle.

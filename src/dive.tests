@@ -95,8 +95,17 @@ test "however the arm thrashes, animals get in and out only by the mouth" {
   expect crossings >= 10
 }
 
-fn empty_sea(start: Arm = Arm.new()) -> Dive {
+pub fn empty_sea(start: Arm = Arm.new()) -> Dive {
   Dive { ..Dive.new(0), arm: start, water: Water.still(), free: [] }
+}
+
+// Only this module can set up a dive, so other modules' tests do it through these two.
+pub fn add_animal(edit dive: Dive, species: Species, local: Vec) { dive.place(species, local) }
+
+// Raises a small cloud at a point in the jar's frame.
+pub fn add_silt(edit dive: Dive, local: Vec) {
+  cloud = Paddle { position: dive.arm.pose().jar.to_sea(local), velocity: vec(100.0, 0.0) }
+  for _ in 0..5 { dive.silt.tick(Water.still(), [cloud]) }
 }
 
 test "the lid catches an animal that's wholly inside, whichever way the jar points" {
@@ -170,7 +179,7 @@ test "the dive ends when the fifth jar has been stowed" {
 }
 
 // The shoulder will swing the jar mouth first at an animal that's 16 cm ahead of it.
-fn stalking(species: Species, notch: Int) -> Dive {
+pub fn stalking(species: Species, notch: Int) -> Dive {
   var dive = empty_sea(Arm.new(50.0, 0.0, -102.0))
   dive.free.push(Creature { species, position: arm.shoulder_mount + sea.heading(95.0) * 45.0 })
   for _ in 0..notch { dive.arm.push_lever(:shoulder, :clockwise) }

@@ -1,8 +1,8 @@
 // The instruments above and below the scene.
 import extra/tui { Frame, Style }
-import ./app { App }
 import ./arm { Arm, Joint, Lever }
 import ./dive { Dive, battery_ticks, jar_count }
+import ./notice { Mood, Notice }
 import ./picture
 import ./sea
 import ./sprite
@@ -46,42 +46,30 @@ pub fn draw_supplies(edit frame: Frame, dive: Dive) {
   frame.append("    Score {dive.score()}", Style {})
 }
 
-// Says what the lid just did, or else how the animal that's nearest the jar is doing.
-pub fn draw_notice(edit frame: Frame, app: App) {
-  if app.dive.lid_wait > 0 {
-    if app.last_snap is some(:caught(species)) {
-      return frame.put(1, 0, "{species.title} sealed.", Style { color: :green, bold: true })
+table color_of(mood: Mood) -> tui.Color {
+  :calm    => :green
+  :uneasy  => :yellow
+  :darting => :red
+}
+
+pub fn draw_notice(edit frame: Frame, shown: Notice) {
+  good_news = Style { color: :green, bold: true }
+  match shown {
+    :sealed(species) => frame.put(1, 0, "{species.title} sealed.", good_news)
+    :missed => frame.put(1, 0, "Missed: nothing was wholly inside.", Style { color: :red })
+    :press_enter => frame.put(1, 0, "Wholly inside. Press Enter!", good_news)
+    :nearest(species, alarm, mood) => {
+      frame.put(1, 0, "Nearest: {species.title.pad_end(12)} alarm ", Style {})
+      frame.append("{bar(alarm, 12)} {mood.name}", Style { color: color_of(mood) })
     }
-
-    return frame.put(1, 0, "Missed: nothing was wholly inside.", Style { color: :red })
-  }
-
-  if app.dive.would_catch() {
-    return frame.put(1, 0, "Wholly inside. Press Enter!", Style { color: :green, bold: true })
-  }
-
-  mouth = app.dive.arm.pose().jar.mouth()
-  nearest = app.dive.free.min_by(animal => (animal.position - mouth).length()) else return
-  if app.dive.silt.is_cloudy(nearest.position) {
-    return frame.put(
+    :nearest_in_silt => frame.put(
       1,
       0,
       "Nearest: something in the silt. Keep still, and it will settle.",
       Style { color: :yellow },
     )
+    :empty_sea => {}
   }
-
-  alarm = nearest.alarm(app.dive.flow_at(nearest.position))
-  (mood, color) = if nearest.motion is :darting(_, _) {
-    ("darting", tui.Color.red)
-  } else if alarm > 0.5 {
-    ("uneasy", tui.Color.yellow)
-  } else {
-    ("calm", tui.Color.green)
-  }
-
-  frame.put(1, 0, "Nearest: {nearest.species.title.pad_end(12)} alarm ", Style {})
-  frame.append("{bar(alarm, 12)} {mood}", Style { color })
 }
 
 pub fn draw_levers(edit frame: Frame, arm: Arm) {

@@ -8,6 +8,7 @@ import ./briefing
 import ./chart
 import ./creature { Creature }
 import ./gauges
+import ./notice
 import ./picture { Tint }
 import ./report
 import ./scene
@@ -54,7 +55,7 @@ fn welcome(edit app: App) {
 fn cockpit(app: App) {
   line((edit frame) => gauges.draw_supplies(edit frame, app.dive))
   ui.canvas((edit frame) => scene.draw(edit frame, app.dive))
-  line((edit frame) => gauges.draw_notice(edit frame, app))
+  line((edit frame) => gauges.draw_notice(edit frame, notice.of(app)))
   line((edit frame) => gauges.draw_levers(edit frame, app.dive.arm))
   hint("Tap again for faster    Space stops the arm    Enter shuts the lid    P pauses")
 }

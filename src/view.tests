@@ -1,14 +1,17 @@
 // A Session runs the view with no terminal.
 import ./autopilot
+import ./dive { Dive }
 
 type Game {
   app: App = App { ..App.new(1), stage: :diving },
   session: ui.Session = ui.Session.new((80, 24)),
 }
 
-fn Game.screen(edit self) -> Text {
-  @session.render((edit provider) => with ui.View = edit provider { show(edit @app) }).text()
+fn Game.frame(edit self) -> Frame {
+  @session.render((edit provider) => with ui.View = edit provider { show(edit @app) })
 }
+
+fn Game.screen(edit self) -> Text { @frame().text() }
 
 // Returns the text on the screen after these keys are typed.
 fn Game.press(edit self, keys: Str) -> Text {
@@ -137,4 +140,50 @@ test "the keys alone can catch the glass squid, and it's on the list" {
   screen = game.press("\r")
   expect screen.contains("Glass squid sealed.") and screen.contains("[*][ ][ ][ ][ ]    Score 60")
   expect game.press("pe").contains("1 Glass squid 0:15 60 clear")
+}
+
+const prompt = "Wholly inside. Press Enter!"
+
+fn playing(take staged: Dive) -> Game {
+  Game { app: App { site: 1, dive: staged, stage: :diving } }
+}
+
+test "a pause hides the prompt, since Enter does nothing then" {
+  var game = playing(dive.empty_sea())
+  dive.add_animal(edit game.app.dive, :salp, sea.vec(9.0, 0.0))
+  expect game.screen().contains(prompt)
+  expect not game.press("p\r").contains(prompt) and game.app.dive.specimens.is_empty()
+  expect game.press("p").contains(prompt)
+}
+
+test "the prompt shows, and the glass is green, exactly when Enter catches" {
+  var game = playing(dive.empty_sea())
+  (earlier_catches, is_lid_open) = (each(0, 4), each(true, false))
+  for _ in 0..earlier_catches {
+    dive.add_animal(edit game.app.dive, :salp, sea.vec(9.0, 0.0))
+    game.app.shut_lid()
+    for _ in 0..dive.lid_ticks { game.app.tick() }
+  }
+
+  if not is_lid_open { _ = game.press("\r") }
+
+  // At 14 cm from the base, a salp is inside and a moon jelly sticks out.
+  (species, is_inside) = each((creature.Species.salp, true), (creature.Species.moon_jelly, false))
+  dive.add_animal(edit game.app.dive, species, sea.vec(14.0, 0.0))
+  if each(false, true) { dive.add_silt(edit game.app.dive, sea.vec(14.0, 0.0)) }
+
+  catches = is_inside and is_lid_open
+  expect game.screen().contains(prompt) == catches
+  green = tui.Color.rgb(110, 255, 120)
+  expect game.frame().runs().any(row => row.any(run => run.style.color == green)) == catches
+  expect game.press("\r").count("[*]") == earlier_catches + if catches { 1 } else { 0 }
+  expect not game.screen().contains(prompt)
+}
+
+test "a second Enter doesn't turn the news of a catch into a miss, but a later miss is one" {
+  var game = playing(dive.empty_sea())
+  dive.add_animal(edit game.app.dive, :salp, sea.vec(9.0, 0.0))
+  expect game.press("\r\r").contains("Salp sealed.")
+  _ = game.wait(1500ms)
+  expect game.press("\r").contains("Missed")
 }

@@ -1,0 +1,51 @@
+// What the line under the scene tells the pilot.
+import ./app { App }
+import ./creature { Creature, Species }
+import ./dive { Dive }
+
+pub type Mood = calm | uneasy | darting
+
+pub type Notice =
+  | sealed(Species)
+  | missed
+  | press_enter
+  | nearest(species: Species, alarm: F64, mood: Mood)
+  | nearest_in_silt
+  | empty_sea
+
+// Tries the lid on a copy of the game. Only claims call this.
+fn lid_fills_a_jar(app: App) -> Bool {
+  var trial = copy app
+  trial.shut_lid()
+  trial.dive.specimens.size > app.dive.specimens.size
+}
+
+// Says what the lid just did or would do now, or else how the animal that's nearest the jar is.
+pub fn of(app: App) -> Notice {
+  // The pilot is told to press Enter exactly when that would catch something.
+  claim (result is :press_enter) == (app.stage is :diving and lid_fills_a_jar(app))
+
+  if app.dive.lid_wait > 0 {
+    return if app.last_snap is some(:caught(species)) { :sealed(species) } else { :missed }
+  }
+
+  if app.stage is :diving and app.dive.would_catch() { return :press_enter }
+  mouth = app.dive.arm.pose().jar.mouth()
+  nearest =
+    app.dive.free.min_by(animal => (animal.position - mouth).length()) else return :empty_sea
+  about(nearest, app.dive)
+}
+
+fn about(animal: Creature, dive: Dive) -> Notice {
+  if dive.silt.is_cloudy(animal.position) { return :nearest_in_silt }
+  alarm = animal.alarm(dive.flow_at(animal.position))
+  mood: Mood = if animal.motion is :darting(_, _) {
+    :darting
+  } else if alarm > 0.5 {
+    :uneasy
+  } else {
+    :calm
+  }
+
+  :nearest(animal.species, alarm, mood)
+}

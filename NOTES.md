@@ -27,6 +27,8 @@
 - The glass is solid. The arm and the hull aren't, so animals pass beside them and each other.
 - The sea's edges turn animals back, but the glass can press one a little way past them. If it
   would press one further than rule 8 allows, the whole arm stops and lets go of its levers.
+- The alarm gauge is for the animal nearest the jar's mouth. It shows the change in its water as a
+  share of its tolerance, rounded up to a twelfth, and calls it uneasy above a half.
 - A dart lasts a second, and heads away from the jar's base.
 - Shutting the lid squirts water out of the mouth. The lid then takes 1.5 seconds to open, during
   which it can't be shut again, and isn't solid.

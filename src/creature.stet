@@ -29,7 +29,12 @@ pub data Creature {
 }
 
 // Returns how near the animal is to darting, which it does above 1.
-pub fn Creature.alarm(self, flow: Flow) -> F64 { flow.change / @species.tolerance }
+pub fn Creature.alarm(self, flow: Flow) -> F64 {
+  // It's the share of its tolerance that the change has used up.
+  claim if 0.0 <= flow.change <= 1e6 { (result * @species.tolerance - flow.change).abs() <= 1e-6 }
+
+  flow.change / @species.tolerance
+}
 
 // Moves the animal on by one tick. `flow` is the water in its own cell, and it darts away from
 // `threat`.

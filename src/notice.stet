@@ -2,6 +2,7 @@
 import ./app { App }
 import ./creature { Creature, Species }
 import ./dive { Dive }
+import ./field
 
 pub type Mood = calm | uneasy | darting
 
@@ -37,6 +38,15 @@ pub fn of(app: App) -> Notice {
 }
 
 fn about(animal: Creature, dive: Dive) -> Notice {
+  // The gauge reads the same water that would make this animal dart.
+  claim if result is :nearest(species, reading, shown_mood) {
+    species == animal.species
+      and identical(reading, animal.alarm(dive.water.flow(field.cell_at(animal.position))))
+      and (shown_mood is :darting) == (animal.motion is :darting(_, _))
+  }
+
+  claim (result is :nearest(_, _, _)) == not dive.silt.is_cloudy(animal.position)
+
   if dive.silt.is_cloudy(animal.position) { return :nearest_in_silt }
   alarm = animal.alarm(dive.flow_at(animal.position))
   mood: Mood = if animal.motion is :darting(_, _) {

@@ -56,6 +56,9 @@ pub type Dive {
   // No sealed jar has any of its animal sticking out.
   claim every sealed in @specimens { fits(sealed.animal, sealed.jar) }
   claim every animal in @free { is_in_bounds(animal.species, animal.position) }
+  // The report counts as many darts as its map is given to mark.
+  claim every animal in @free { animal.track.darts.size == animal.darts }
+  claim every sealed in @specimens { sealed.animal.track.darts.size == sealed.animal.darts }
 
 // A site is a seed, which decides the tide and where the animals start.
 pub fn Dive.new(site: Int) -> Dive {
@@ -69,6 +72,7 @@ pub fn Dive.new(site: Int) -> Dive {
 // Spreads the animals in a fan round the shoulder, within reach and clear of the jar.
 fn scatter(edit rng: Rng, start: Jar) -> List<Creature> {
   claim every animal in result { is_in_bounds(animal.species, animal.position) }
+  claim every animal in result { animal.darts == 0 and animal.track.darts.is_empty() }
 
   var order = copy population, animals = List<Creature>()
   rng.shuffle(edit order)
@@ -250,7 +254,14 @@ spec fn follows_own_water(
     and identical(now.position, barriers.landing(was.species, was.position, goal, before, after))
 }
 
+// A new dart goes on the animal's track, at the place where it was startled, and no other does.
+spec fn records_dart(was: Creature, now: Creature) -> Bool {
+  if now.darts == was.darts { return identical(now.track.darts, was.track.darts) }
+  now.darts == was.darts + 1 and identical(now.track.darts, was.track.darts + [was.position])
+}
+
 pub fn Dive.tick(edit self) {
+  claim every index, was in old @free { index < @free.size and records_dart(was, @free[index]) }
   claim if (old self).ending() is none {
     every index, was in old @free {
       index < @free.size
@@ -303,6 +314,7 @@ fn move_arm(edit driven: Arm, animals: [Creature]) {
 
 fn move_animal(edit animal: Creature, water: Water, before: Jar, after: Jar) {
   claim animal.species == old animal.species
+  claim records_dart(old animal, animal)
   claim follows_own_water(old animal, animal, water, before, after)
   claim if is_in_bounds(animal.species, old animal.position) {
     is_in_bounds(animal.species, animal.position)

@@ -29,6 +29,8 @@ pub type Track {
   pub readonly toward: F64 = 0.0,
   pub readonly away: F64 = 0.0,
 }
+  // A map is drawn only if there's a peak, so no dart or trail is recorded without one.
+  claim if @peak is none { @darts.is_empty() and @trail.is_empty() }
 
 // What an animal was doing in a tick.
 pub type Activity = drifting | starting_dart | darting
@@ -37,10 +39,23 @@ pub fn Track.new() -> Track { Track {} }
 
 // Records one tick, which the animal began at `position`.
 pub fn Track.record(edit self, position: Vec, activity: Activity, water: Water, at: Jar) {
+  claim identical(
+    @darts,
+    if activity is :starting_dart { old @darts + [position] } else { old @darts },
+  )
+
   own = field.cell_at(position)
   speed = water.velocity(own).length()
   is_near = (position - at.mouth()).length() <= tracking_range
   if not is_near and activity is :drifting and speed < tracking_speed { return }
+
+  if not (@peak is some(peak) and peak.speed >= speed) {
+    @peak = Peak {
+      speed,
+      jar: at,
+      velocities: field.all_cells().map(cell => (cell, water.velocity(cell))),
+    }
+  }
 
   if activity is :starting_dart { @darts.push(position) }
   if not (@trail.last() is some(last) and (position - last).length() < trail_spacing) {
@@ -62,14 +77,6 @@ pub fn Track.record(edit self, position: Vec, activity: Activity, water: Water, 
     }
 
     @note(cell, Current { velocity, effect })
-  }
-
-  if not (@peak is some(peak) and peak.speed >= speed) {
-    @peak = Peak {
-      speed,
-      jar: at,
-      velocities: field.all_cells().map(cell => (cell, water.velocity(cell))),
-    }
   }
 }
 

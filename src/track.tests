@@ -1,3 +1,6 @@
+import random
+import ./arm { Joint, Turn }
+import ./dive { Dive }
 import ./sea { vec }
 import ./water { Paddle }
 
@@ -57,4 +60,95 @@ test "far from the jar, only a dart or a fast current is recorded" {
   expect track.darts == [animal]
   track.record(animal, :drifting, running_right(10.0), far)
   expect track.away > 0.0
+}
+
+// One tick in the life of an animal, as seen from outside the dive.
+data Sighting { position: Vec, jar: Jar, water: Water, is_startled: Bool }
+
+fn Sighting.velocity(self) -> Vec { @water.velocity(field.cell_at(@position)) }
+
+fn Sighting.speed_toward_jar(self, velocity: Vec) -> F64 {
+  velocity.dot((@jar.base + @jar.facing * 9.5 - @position).normalize_or_zero())
+}
+
+// Plays 20 seconds of random keys, and returns the ticks that NOTES.md says one animal's map
+// covers.
+fn watch(edit dive: Dive, index: Size, seed: Int) -> List<Sighting> {
+  var rng = random.new(seed), covered = List<Sighting>()
+  for _ in 0..400 {
+    if rng.chance(0.2) {
+      dive.arm.push_lever(Joint.all[rng.below(3)], Turn.all[rng.below(2)])
+    }
+
+    (position, motion) = (dive.free[index].position, dive.free[index].motion)
+    dive.tick()
+    is_startled = motion is :drifting and dive.free[index].motion is not :drifting
+    seen = Sighting { position, jar: dive.arm.pose().jar, water: dive.water, is_startled }
+    if (position - seen.jar.mouth()).length() <= 28.0
+        or is_startled
+        or motion is not :drifting
+        or seen.velocity().length() >= 1.5 {
+      covered.push(seen)
+    }
+  }
+
+  covered
+}
+
+// Returns the current that mattered most in a cell, of all that ran there with the animal beside
+// it.
+fn telling_current(covered: [Sighting], cell: Cell) -> Current? {
+  var ran = List<Current>()
+  for seen in covered {
+    own = field.cell_at(seen.position)
+    if (own.column - cell.column).abs() > 1 or (own.row - cell.row).abs() > 1 { continue }
+    velocity = seen.water.velocity(cell)
+    drift: Effect = if seen.speed_toward_jar(velocity) > 0.0 { :helped } else { :pushed_away }
+    ran.push(Current { velocity, effect: if seen.is_startled { :startled } else { drift } })
+  }
+
+  if ran.any(current => current.effect is :startled) {
+    ran.retain(current => current.effect is :startled)
+  }
+
+  ran.sorted_by(current => -current.velocity.length()).first()
+}
+
+test "each animal's track agrees with what an onlooker saw of the dive" {
+  set_time_limit(120s)
+  var darts = 0, uncovered_ticks = 0
+  for site in 0..4 {
+    for index in 0..7 {
+      var dive = Dive.new(site)
+      covered = watch(edit dive, index, site)
+      track = dive.free[index].track
+      expect track.darts == covered.filter(seen => seen.is_startled).map(seen => seen.position)
+
+      gains = covered.map(seen => seen.speed_toward_jar(seen.velocity()) / 20.0)
+      expect track.toward.is_near(gains.sum(gain => max(gain, 0.0)), 1e-9)
+      expect track.away.is_near(gains.sum(gain => max(-gain, 0.0)), 1e-9)
+      for cell in field.all_cells() {
+        expect track.currents.get(cell) == telling_current(covered, cell)
+      }
+
+      var trail = List<Vec>()
+      for seen in covered {
+        if trail.last_items(1).all(last => (seen.position - last).length() >= 1.0) {
+          trail.push(seen.position)
+        }
+      }
+
+      expect track.trail == trail
+      expect track.peak == covered.min_by(seen => -seen.velocity().length()).map(seen => Peak {
+        speed: seen.velocity().length(),
+        jar: seen.jar,
+        velocities: field.all_cells().map(cell => (cell, seen.water.velocity(cell))),
+      })
+
+      darts += track.darts.size
+      uncovered_ticks += 400 - covered.size
+    }
+  }
+
+  expect darts >= 5 and uncovered_ticks >= 1000
 }

@@ -39,4 +39,5 @@
 - A map covers the times when its animal was within 28 cm of the mouth, darting, or in water faster
   than any tide. A current helped if it ran toward the jar's middle, and spoiled the catch if it ran
   away or caused a dart. Each cell shows a current that caused a dart, or else its fastest.
-- The list gives each catch's time from the start of the dive. Nothing is saved between dives.
+- The list gives each catch's time from the start of the dive, rounded up to a second.
+- Nothing is saved between dives.

@@ -7,6 +7,12 @@ pub type Entry = sealed(Specimen) | free(Creature)
 
 // Lists every animal of the dive, with the specimens first, in the order that they were caught.
 pub fn entries(dive: Dive) -> List<Entry> {
+  claim result.size == dive.specimens.size + dive.free.size
+  claim every row, caught in dive.specimens { identical(result[row], Entry.sealed(caught)) }
+  claim every index, escaped in dive.free {
+    identical(result[dive.specimens.size + index], Entry.free(escaped))
+  }
+
   dive.specimens.map(specimen => Entry.sealed(specimen))
     + dive.free.map(animal => Entry.free(animal))
 }
@@ -20,6 +26,10 @@ pub fn Entry.animal(self) -> read Creature {
 
 // Returns the entry's line in the list, which is `row` lines down.
 pub fn Entry.line(self, row: Size) -> Text {
+  claim if self is :sealed(caught) and caught.is_silty { result.ends_with("silty") }
+  claim if self is :sealed(caught) and not caught.is_silty { result.ends_with("clear") }
+  claim if self is :free(_) { result.ends_with("not caught") }
+
   title = @animal().species.title.pad_end(12)
   match self {
     :sealed(specimen) => {

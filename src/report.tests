@@ -1,0 +1,44 @@
+import ./dive { add_animal, add_silt, empty_sea }
+import ./creature { Species }
+import ./sea { vec }
+
+fn lines(dive: Dive) -> List<Text> {
+  listed = entries(dive)
+  List.filled_by(listed.size, row => listed[row].line(row))
+}
+
+test "the list has each catch's time, points and silt, and then those that got away" {
+  var dive = empty_sea()
+  add_animal(edit dive, :moon_jelly, vec(-30.0, 20.0))
+  for _ in 0..41 { dive.tick() }
+  add_animal(edit dive, :glass_squid, vec(9.0, 0.0))
+  _ = dive.shut_lid()
+  for _ in 41..1220 { dive.tick() }
+  add_animal(edit dive, :moon_jelly, vec(9.0, 0.0))
+  add_silt(edit dive, vec(9.0, 0.0))
+  _ = dive.shut_lid()
+  for _ in 0..40 { dive.tick() }
+  dive.surface()
+
+  expect headline(7, dive) == "You surfaced early. Site 7: 2 specimens, 65 points."
+  expect lines(dive)
+    == ["1 Glass squid 0:03 60 clear", "2 Moon jelly  1:01  5 silty", "- Moon jelly  not caught"]
+}
+
+test "five catches are listed in order, under a headline that says the jars are full" {
+  var dive = empty_sea()
+  for species in [Species.sea_angel, :moon_jelly, :glass_squid, :salp, :comb_jelly] {
+    add_animal(edit dive, species, vec(9.0, 0.0))
+    _ = dive.shut_lid()
+    for _ in 0..40 { dive.tick() }
+  }
+
+  expect headline(1, dive) == "Every jar is full! Site 1: 5 specimens, 160 points."
+  expect lines(dive) == [
+    "1 Sea angel   0:00 40 clear",
+    "2 Moon jelly  0:02 10 clear",
+    "3 Glass squid 0:04 60 clear",
+    "4 Salp        0:06 20 clear",
+    "5 Comb jelly  0:08 30 clear",
+  ]
+}

@@ -80,7 +80,7 @@ test "the list has every animal of the dive, once" {
   screen = game.press("pe")
   expect screen.contains("You surfaced early. Site 1: 0 specimens, 0 points.")
   expect screen.count("not caught") == 7 and screen.count("- Moon jelly") == 2
-  expect screen.contains("The arm never came near this one.")
+  expect screen.contains("The jar never came near this one.")
 }
 
 test "a flat battery brings up the list of what was caught, and its maps" {
@@ -186,4 +186,32 @@ test "a second Enter doesn't turn the news of a catch into a miss, but a later m
   expect game.press("\r\r").contains("Salp sealed.")
   _ = game.wait(1500ms)
   expect game.press("\r").contains("Missed")
+}
+
+test "each row of the list brings up that animal's own key and map" {
+  set_time_limit(120s)
+  var game = Game {}
+  autopilot.fly(edit game.app.dive, 1)
+  var screen = game.wait(tick)
+  for row, entry in report.entries(game.app.dive) {
+    animal = entry.animal()
+    expect screen.lines()[2 + row].contains(entry.line(row))
+    expect screen.contains("Currents round the {animal.species.title.lower_ascii()}")
+    expect screen.contains("→ helped: {animal.track.toward.round()} cm toward jar")
+    expect screen.contains("⇒ spoiled: {animal.track.away.round()} cm away")
+    expect screen.contains("! darted {animal.track.darts.size} time")
+
+    var map = Frame.new((47, 20))
+    chart.draw(edit map, entry)
+    for index, drawn in map.text().lines() { expect screen.lines()[2 + index].contains("│{drawn}") }
+    screen = game.press("\x1b[B")
+  }
+}
+
+test "an animal that only the forearm crept past has no map, and the report says why" {
+  var game = playing(dive.empty_sea(arm.Arm.new(0.0, 0.0, 0.0)))
+  dive.add_animal(edit game.app.dive, :moon_jelly, sea.vec(-12.0, 1.0))
+  _ = game.press("a")
+  _ = game.wait(1s)
+  expect game.press("pe").contains("The jar never came near this one.")
 }

@@ -1,0 +1,39 @@
+import ./creature { Species }
+import ./dive { add_animal, empty_sea }
+
+// Returns the middle of each character of this ink. Here one is 1 cm wide and 2 cm tall.
+fn places_of(ink: Tint, dive: Dive) -> List<Vec> {
+  var frame = Frame.new((160, 40)), places = List<Vec>()
+  draw(edit frame, dive)
+  for row, runs in frame.runs() {
+    for column, color in runs.flat_map(run => List.filled(run.text.char_count(), run.style.color)) {
+      if color == picture.color_of(ink) {
+        places.push(vec(F64(column) + 0.5, 75.0 - 2.0 * F64(row)))
+      }
+    }
+  }
+
+  places
+}
+
+test "each animal is drawn at the place and the size that the lid judges it by" {
+  var dive = empty_sea()
+  for index, species in Species.all {
+    add_animal(edit dive, species, vec(-50.0 + 25.0 * F64(index), 22.0))
+  }
+
+  for animal in dive.free {
+    distances = places_of(sprite.ink_of(animal.species), dive)
+      .map(place => (place - animal.position).length())
+    expect distances.max() is some(reach) and reach.is_near(animal.species.radius, 1.2)
+  }
+}
+
+test "the glass is drawn where the lid takes it to be" {
+  dive = empty_sea(Arm.new(each(-40.0, 10.0), 70.0, each(-90.0, 45.0)))
+  drawn = places_of(glass, dive).map(place => dive.arm.pose().jar.to_local(place))
+  expect drawn.all(local => max((local.x - 9.5).abs() - 9.5, local.y.abs() - 8.5).abs() < 1.2)
+  for corner in [vec(0.0, 8.5), vec(0.0, -8.5), vec(19.0, 8.5), vec(19.0, -8.5)] {
+    expect drawn.any(local => (local - corner).length() < 1.2)
+  }
+}

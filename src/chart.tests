@@ -133,7 +133,12 @@ test "a map shows its track's darts, currents, trail, jar and eddies, and nothin
     autopilot.fly(edit dive, notch)
     for entry in report.entries(dive) {
       peak = entry.animal().track.peak else continue
-      for (columns, rows) in [(47, 20), (130, 51)] { expect_true_map(entry, peak, columns, rows) }
+
+      // On the smallest, several cells share a character, as they do when a trail crosses the sea.
+      for (columns, rows) in [(24, 8), (47, 20), (130, 51)] {
+        expect_true_map(entry, peak, columns, rows)
+      }
+
       for _, glyph in Sheet.of(entry, peak.jar, 47, 20).glyphs { symbols.add(glyph.symbol) }
       if entry is :sealed(specimen) and (specimen.jar.base - peak.jar.base).length() > 4.0 {
         moved_jars += 1

@@ -34,19 +34,39 @@ The dive ends with the specimen list. Up and Down show each animal's map, where 
 that helped, `⇒` is one that spoiled the catch, and `!` is a dart.
 
 ## What's proved
-- While the dive is on and the lid is open, shutting it catches an animal exactly when one is wholly
-  inside. A body that's past the glass or the mouth never counts as inside, and one with room all
-  round always does. Giving that check each animal's size and place in the jar is only tested.
-- A catch moves exactly one animal, which was wholly inside, from the sea to a jar of its own.
-  Neither a miss nor the passing of time adds, loses or swaps a species, or changes a sealed jar.
-  There are never more than five specimens.
-- A drifting animal darts exactly when the change that it's given exceeds its species' tolerance,
-  and otherwise moves with the flow that it's given. Every dart runs down. Giving it its own cell's
-  water is only tested, and so is stopping it at the glass and the sea's edges.
-- The battery runs down with every tick, and once it's flat nothing more is caught and time stops.
+- **The catch.** While the dive is on and the lid is open, shutting it catches an animal exactly when
+  one is wholly inside, going by that animal's own size and place. A body that's past the glass or
+  the mouth never counts as inside, and one with room all round always does.
+- **One to a jar.** A catch moves exactly one animal, which was wholly inside, from the sea to a jar
+  of its own. Neither a miss nor the passing of time adds, loses or swaps a species, or changes a
+  sealed jar. There are never more than five specimens.
+- **Drifting and darting.** In every tick, each drifting animal darts exactly when the change in its
+  own cell's water exceeds its species' tolerance. Its cell is the 4 cm square that its center is in.
+  If it's found to be clear of the jar and the edges, it moves exactly with that water. Every dart
+  runs down. Working out a cell's flow and change, whether the glass is in the way, and where an
+  animal slides or darts to are only tested.
+- **The sea's edges.** No part of a free animal is ever more than 3 cm past an edge, so its center
+  is always in the sea. That it starts within that bound is checked as each dive begins. That the
+  arm stops in time to keep the glass out of it, and can then back off, is only tested.
+- **The prompt.** The game chooses "Wholly inside. Press Enter!" exactly when the dive is being
+  played and shutting the lid would fill a jar. Drawing those words, and that Enter is what shuts
+  the lid, are only tested.
+- **The alarm.** An animal's reading is the change in its own cell as a share of its own tolerance,
+  to within rounding, for any change up to 10 km a second. Choosing the nearest animal and drawing
+  the bar are only tested.
+- **The list.** It has an entry for each animal, with the specimens first and in order. A jar records
+  when and where its lid shut and whether its animal was in silt, and its line says "silty" or
+  "clear" to match. The names, times and points that are printed are only tested.
+- **The darts on a map.** Each dart is recorded once, where it began, and the key's count comes from
+  a tally that agrees. The rest of the record, and all of the drawing, are only tested.
+- **The battery** runs down with every tick, and once it's flat nothing more is caught and time stops.
 
 ## What's only tested
-The water and the silt, the arm's end stops, that the mouth is the only way into the jar, the score,
-the list, the maps, the screens and the keys. So is the balance of the game: a creep catches every
-species, a rush frightens every one, and a patient autopilot does better than a hasty one.
+- The maps. Each animal's record is compared with an onlooker's log of random dives, and the maps of
+  two whole dives are read back a character at a time, at three sizes.
+- That the glass never overlaps an animal, and that the mouth is the only way into the jar.
+- The water and the silt, the arm's movement and end stops, the score, the screens and the keys.
+- The balance of the game: a creep catches every species, a rush frightens every one, and a patient
+  autopilot does better than a hasty one.
+
 Indexes and arithmetic that aren't proved safe are checked as the game runs.

@@ -57,8 +57,8 @@ that helped, `⇒` is one that spoiled the catch, and `!` is a dart.
 - **The list.** It has an entry for each animal, with the specimens first and in order. A jar records
   when and where its lid shut and whether its animal was in silt, and its line says "silty" or
   "clear" to match. The names, times and points that are printed are only tested.
-- **The darts on a map.** Each dart is recorded once, where it began, and the key's count comes from
-  a tally that agrees. The rest of the record, and all of the drawing, are only tested.
+- **The darts on a map.** Each dart is recorded once, where it began, and the animal's count of darts
+  agrees with that record. The rest of the record, the drawing and the key are only tested.
 - **The battery** runs down with every tick, and once it's flat nothing more is caught and time stops.
 
 ## What's only tested

@@ -236,7 +236,8 @@ pub fn Dive.shut_lid(edit self) -> Snap {
 
 // Says whether an animal obeyed the water in its own cell for a tick, while the jar moved from
 // `before` to `after`. One that was drifting starts a dart exactly when that water's change exceeds
-// its tolerance. Either way it goes with that water, as far as the glass and the edges let it.
+// its tolerance. Either way it goes with that water, as far as the glass and the edges let it. One
+// that was already darting starts no new dart, and gets nearer the end of that one.
 spec fn follows_own_water(
   was: Creature,
   now: Creature,
@@ -248,7 +249,11 @@ spec fn follows_own_water(
   own = water.flow(field.cell_at(was.position))
   is_startled = own.change > was.species.tolerance
   goal = was.position + own.velocity * sea.tick_seconds
-  if was.motion is not :drifting { return now.darts == was.darts }
+  if was.motion is :darting(_, ticks_left) {
+    return now.darts == was.darts
+      and (now.motion is :drifting or (now.motion is :darting(_, fewer) and fewer < ticks_left))
+  }
+
   (now.motion is :darting(_, _)) == is_startled
     and now.darts == was.darts + (if is_startled { 1 } else { 0 })
     and identical(now.position, barriers.landing(was.species, was.position, goal, before, after))

@@ -279,6 +279,20 @@ test "a specimen's track shows the bow wave pushing it away, up to where it was 
   expect sealed.track.trail.last() is some(last) and (last - sealed.position).length() < 2.0
 }
 
+test "an animal that the tide holds against the glass isn't helped any further than it went" {
+  set_time_limit(120s)
+  var dive = Dive.new(17), traveled = 0.0
+  angel = dive.free.find_where(animal => animal.species is :sea_angel) else panic("a site has one")
+  while dive.ending() is none {
+    before = dive.free[angel].position
+    dive.tick()
+    traveled += (dive.free[angel].position - before).length()
+  }
+
+  helped = dive.free[angel].track.toward
+  expect traveled < 10.0 and 0.0 < helped <= traveled
+}
+
 test "every dart is on its animal's track" {
   var dive = Dive.new(1), rng = random.new(1)
   for _ in 0..10 {

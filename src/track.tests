@@ -1,6 +1,6 @@
 import random
 import ./arm { Joint, Turn }
-import ./dive { Dive }
+import ./dive { Dive, add_animal }
 import ./sea { vec }
 import ./water { Paddle }
 
@@ -151,4 +151,55 @@ test "each animal's track agrees with what an onlooker saw of the dive" {
   }
 
   expect darts >= 5 and uncovered_ticks >= 1000
+}
+
+// A tide, with animals on every side of the jar and within it, and in the corners of the sea.
+fn hemmed_in(site: Int) -> Dive {
+  var dive = Dive.new(site)
+  for local in [vec(-5.0, 0.0), vec(9.0, 13.5), vec(9.0, -13.5), vec(5.0, 0.0), vec(24.0, 8.5)] {
+    add_animal(edit dive, :salp, local)
+  }
+
+  for corner in [vec(5.0, 5.0), vec(155.0, 5.0), vec(5.0, 71.0), vec(155.0, 71.0)] {
+    add_animal(edit dive, :salp, dive.arm.pose().jar.to_local(corner))
+  }
+
+  dive
+}
+
+test "a current is credited with no more than an animal really moved, and all of a free drift" {
+  set_time_limit(120s)
+  var held_ticks = 0, free_ticks = 0
+  for site in 0..9 {
+    var dive = hemmed_in(site), rng = random.new(site)
+    for _ in 0..400 {
+      // The pilot is idle in a third of these dives.
+      if rng.chance(0.1 * F64(site % 3)) {
+        dive.arm.push_lever(Joint.all[rng.below(3)], Turn.all[rng.below(2)])
+      }
+
+      before = dive.free.map(was => (was.position, was.track.toward, was.track.away))
+      dive.tick()
+      at = dive.arm.pose().jar
+      for index, (start, toward, away) in before {
+        now = dive.free[index]
+        step = now.position - start
+        nearer = step.dot((at.middle() - start).normalize_or_zero())
+        (helped, spoiled) = (now.track.toward - toward, now.track.away - away)
+        expect 0.0 <= helped <= max(nearer, 0.0) + 1e-9
+        expect 0.0 <= spoiled <= max(-nearer, 0.0) + 1e-9
+
+        if (start - at.mouth()).length() > 28.0 { continue }
+        drift = dive.flow_at(start).velocity / 20.0
+        if (step - drift).length() < 1e-12 {
+          expect (helped - spoiled).is_near(nearer, 1e-9)
+          free_ticks += 1
+        } else if step.length() < drift.length() / 2.0 {
+          held_ticks += 1
+        }
+      }
+    }
+  }
+
+  expect held_ticks >= 500 and free_ticks >= 500
 }

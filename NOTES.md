@@ -39,6 +39,8 @@
 - A map covers the times when its animal was within 28 cm of the mouth, darting, or in water faster
   than any tide. A current helped if it ran toward the jar's middle, and spoiled the catch if it ran
   away or caused a dart. Each cell shows a current that caused a dart, or else its fastest.
+- A map's key adds up how far its animal went with the water, toward the jar and away. Water that
+  ran on while the glass, an edge or a dart held the animal back doesn't count.
 - A specimen's map shows the jar where its lid shut. Any other shows it where it was when the animal
   was in its fastest water. Where marks share a character, `!` hides `@`, which hides `o`, which
   hides an arrow.

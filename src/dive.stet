@@ -338,7 +338,7 @@ fn move_animal(edit animal: Creature, water: Water, before: Jar, after: Jar) {
     :starting_dart
   }
 
-  animal.track.record(start, activity, water, after)
+  animal.track.record(start, animal.position - start, activity, water, after)
 }
 
 fn paddles(before: Pose, after: Pose) -> List<Paddle> {

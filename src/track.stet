@@ -20,7 +20,8 @@ pub data Current { velocity: Vec, effect: Effect }
 pub data Peak { speed: F64, jar: Jar, velocities: List<(Cell, Vec)> }
 
 // `currents` has the one that mattered most in each cell that the animal's body passed through.
-// `toward` and `away` add up how far the water in its own cell carried it, relative to the jar.
+// `toward` and `away` add up how far the water in its own cell really carried it, toward the jar
+// and away from it.
 pub type Track {
   pub readonly trail: List<Vec> = [],
   pub readonly darts: List<Vec> = [],
@@ -37,8 +38,15 @@ pub type Activity = drifting | starting_dart | darting
 
 pub fn Track.new() -> Track { Track {} }
 
-// Records one tick, which the animal began at `position`.
-pub fn Track.record(edit self, position: Vec, activity: Activity, water: Water, at: Jar) {
+// Records one tick, in which the animal moved by `step` from `position`.
+pub fn Track.record(
+  edit self,
+  position: Vec,
+  step: Vec,
+  activity: Activity,
+  water: Water,
+  at: Jar,
+) {
   claim identical(
     @darts,
     if activity is :starting_dart { old @darts + [position] } else { old @darts },
@@ -63,8 +71,11 @@ pub fn Track.record(edit self, position: Vec, activity: Activity, water: Water, 
   }
 
   to_jar = (at.middle() - position).normalize_or_zero()
-  gain = water.velocity(own).dot(to_jar) * tick_seconds
-  if gain > 0.0 { @toward += gain } else { @away -= gain }
+
+  // The glass, an edge or a dart can keep the animal from going as far as its water did.
+  (drift, moved) = (water.velocity(own).dot(to_jar) * tick_seconds, step.dot(to_jar))
+  @toward += max(min(drift, moved), 0.0)
+  @away += max(min(-drift, -moved), 0.0)
 
   for cell in own.with_neighbors() {
     velocity = water.velocity(cell)

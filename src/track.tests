@@ -20,6 +20,11 @@ fn running_right(speed: F64) -> Water {
   water
 }
 
+// Records a tick in which nothing held the animal back.
+fn Track.drift(edit self, activity: Activity, water: Water, at: Jar) {
+  @record(animal, water.velocity(field.cell_at(animal)) * tick_seconds, activity, water, at)
+}
+
 fn Track.at_animal(self) -> Current {
   @currents.get(field.cell_at(animal)) else panic("the animal's cell has no current")
 }
@@ -28,8 +33,8 @@ test "the same current helps or spoils, by which side the jar is on" {
   water = running_right(10.0)
   carried = water.velocity(field.cell_at(animal)).x * tick_seconds
   var helped = Track.new(), spoiled = Track.new()
-  helped.record(animal, :drifting, water, jar_on_right)
-  spoiled.record(animal, :drifting, water, jar_on_left)
+  helped.drift(:drifting, water, jar_on_right)
+  spoiled.drift(:drifting, water, jar_on_left)
   expect helped.at_animal().effect is :helped and helped.toward == carried and helped.away == 0.0
   expect spoiled.at_animal().effect is :pushed_away
     and spoiled.away == carried
@@ -39,36 +44,43 @@ test "the same current helps or spoils, by which side the jar is on" {
 test "a cell keeps its fastest current, and so does the peak" {
   (slow, fast) = (running_right(5.0), running_right(20.0))
   var track = Track.new()
-  for water in [slow, fast, slow] { track.record(animal, :drifting, water, jar_on_right) }
+  for water in [slow, fast, slow] { track.drift(:drifting, water, jar_on_right) }
   fastest = fast.velocity(field.cell_at(animal))
   expect track.at_animal().velocity == fastest and track.peak?.speed == fastest.length()
 }
 
 test "a current that caused a dart spoiled the catch, even if it ran toward the jar" {
   var track = Track.new()
-  track.record(animal, :starting_dart, running_right(5.0), jar_on_right)
-  track.record(animal, :darting, running_right(20.0), jar_on_right)
+  track.drift(:starting_dart, running_right(5.0), jar_on_right)
+  track.drift(:darting, running_right(20.0), jar_on_right)
   expect track.at_animal().effect is :startled and track.darts == [animal]
 }
 
 test "far from the jar, only a dart or a fast current is recorded" {
   far = Jar { ..jar_on_left, base: vec(10.0, 38.0) }
   var track = Track.new()
-  track.record(animal, :drifting, Water.still(), far)
+  track.drift(:drifting, Water.still(), far)
   expect track.trail.is_empty() and track.currents.is_empty() and track.peak is none
-  track.record(animal, :starting_dart, Water.still(), far)
+  track.drift(:starting_dart, Water.still(), far)
   expect track.darts == [animal]
-  track.record(animal, :drifting, running_right(10.0), far)
+  track.drift(:drifting, running_right(10.0), far)
   expect track.away > 0.0
 }
 
 // One tick in the life of an animal, as seen from outside the dive.
-data Sighting { position: Vec, jar: Jar, water: Water, is_startled: Bool }
+data Sighting { position: Vec, step: Vec, jar: Jar, water: Water, is_startled: Bool }
 
 fn Sighting.velocity(self) -> Vec { @water.velocity(field.cell_at(@position)) }
 
-fn Sighting.speed_toward_jar(self, velocity: Vec) -> F64 {
-  velocity.dot((@jar.base + @jar.facing * 9.5 - @position).normalize_or_zero())
+fn Sighting.toward_jar(self, motion: Vec) -> F64 {
+  motion.dot((@jar.base + @jar.facing * 9.5 - @position).normalize_or_zero())
+}
+
+// Returns how far toward the jar both the animal and its water went, which is negative for away.
+fn Sighting.carried(self) -> F64 {
+  (by_water, by_animal) = (@toward_jar(@velocity()) / 20.0, @toward_jar(@step))
+  if by_water * by_animal <= 0.0 { return 0.0 }
+  if by_water.abs() < by_animal.abs() { by_water } else { by_animal }
 }
 
 // Plays 20 seconds of random keys, and returns the ticks that NOTES.md says one animal's map
@@ -83,7 +95,8 @@ fn watch(edit dive: Dive, index: Size, seed: Int) -> List<Sighting> {
     (position, motion) = (dive.free[index].position, dive.free[index].motion)
     dive.tick()
     is_startled = motion is :drifting and dive.free[index].motion is not :drifting
-    seen = Sighting { position, jar: dive.arm.pose().jar, water: dive.water, is_startled }
+    step = dive.free[index].position - position
+    seen = Sighting { position, step, jar: dive.arm.pose().jar, water: dive.water, is_startled }
     if (position - seen.jar.mouth()).length() <= 28.0
         or is_startled
         or motion is not :drifting
@@ -103,7 +116,7 @@ fn telling_current(covered: [Sighting], cell: Cell) -> Current? {
     own = field.cell_at(seen.position)
     if (own.column - cell.column).abs() > 1 or (own.row - cell.row).abs() > 1 { continue }
     velocity = seen.water.velocity(cell)
-    drift: Effect = if seen.speed_toward_jar(velocity) > 0.0 { :helped } else { :pushed_away }
+    drift: Effect = if seen.toward_jar(velocity) > 0.0 { :helped } else { :pushed_away }
     ran.push(Current { velocity, effect: if seen.is_startled { :startled } else { drift } })
   }
 
@@ -124,7 +137,7 @@ test "each animal's track agrees with what an onlooker saw of the dive" {
       track = dive.free[index].track
       expect track.darts == covered.filter(seen => seen.is_startled).map(seen => seen.position)
 
-      gains = covered.map(seen => seen.speed_toward_jar(seen.velocity()) / 20.0)
+      gains = covered.map(seen => seen.carried())
       expect track.toward.is_near(gains.sum(gain => max(gain, 0.0)), 1e-9)
       expect track.away.is_near(gains.sum(gain => max(-gain, 0.0)), 1e-9)
       for cell in field.all_cells() {

@@ -215,3 +215,14 @@ test "an animal that only the forearm crept past has no map, and the report says
   _ = game.wait(1s)
   expect game.press("pe").contains("The jar never came near this one.")
 }
+
+test "the report doesn't deny that the jar came near an animal that drifted just behind it" {
+  var game = playing(dive.empty_sea())
+
+  // There are 3.5 cm of water between its body and the jar's base.
+  dive.add_animal(edit game.app.dive, :moon_jelly, sea.vec(-9.5, 0.0))
+  _ = game.wait(1s)
+  screen = game.press("pe")
+  expect screen.contains("Currents round the moon jelly")
+  expect not screen.contains("The jar never came near")
+}

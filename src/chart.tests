@@ -1,6 +1,6 @@
 // These tests draw the maps of real dives, and read each one back a character at a time.
 import ./autopilot
-import ./dive { Dive }
+import ./dive { Dive, add_animal, empty_sea }
 import ./jar { Jar }
 
 // A column and a row.
@@ -148,4 +148,24 @@ test "a map shows its track's darts, currents, trail, jar and eddies, and nothin
 
   // These dives use every mark, and seal a specimen well away from its fastest water.
   expect symbols.has_all(Set.of("→←↑↓↗↖↘↙⇒⇐⇑⇓⇗⇖⇘⇙o@!".char_list())) and moved_jars > 0
+}
+
+test "on every side of the jar, a map is blank only out of the mouth's range, and says just that" {
+  var dive = empty_sea()
+  for x in -4..=12 {
+    for y in -8..=8 { add_animal(edit dive, :salp, vec(F64(x), F64(y)) * 4.0) }
+  }
+
+  mouth = dive.arm.pose().jar.mouth()
+  distances = dive.free.map(animal => (animal.position - mouth).length())
+  dive.tick()
+  for row, entry in report.entries(dive) {
+    var frame = Frame.new((47, 20))
+    draw(edit frame, entry)
+    if distances[row] <= 28.0 {
+      expect frame.text().contains("@")
+    } else {
+      expect frame.text().trim() == "The jar's mouth never came near this one."
+    }
+  }
 }

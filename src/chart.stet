@@ -25,7 +25,7 @@ const closest_zoom = 1.5
 pub fn draw(edit frame: Frame, entry: Entry) {
   animal = entry.animal()
   peak = animal.track.peak else {
-    frame.put(1, 1, "The jar never came near this one.", tui.Style { dim: true })
+    frame.put(1, 1, "The jar's mouth never came near this one.", tui.Style { dim: true })
     return
   }
 

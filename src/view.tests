@@ -80,7 +80,7 @@ test "the list has every animal of the dive, once" {
   screen = game.press("pe")
   expect screen.contains("You surfaced early. Site 1: 0 specimens, 0 points.")
   expect screen.count("not caught") == 7 and screen.count("- Moon jelly") == 2
-  expect screen.contains("The jar never came near this one.")
+  expect screen.contains("The jar's mouth never came near this one.")
 }
 
 test "a flat battery brings up the list of what was caught, and its maps" {
@@ -213,7 +213,7 @@ test "an animal that only the forearm crept past has no map, and the report says
   dive.add_animal(edit game.app.dive, :moon_jelly, sea.vec(-12.0, 1.0))
   _ = game.press("a")
   _ = game.wait(1s)
-  expect game.press("pe").contains("The jar never came near this one.")
+  expect game.press("pe").contains("The jar's mouth never came near this one.")
 }
 
 test "the report doesn't deny that the jar came near an animal that drifted just behind it" {

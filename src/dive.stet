@@ -120,7 +120,13 @@ pub fn Dive.ending(self) -> Ending? {
   if @has_surfaced { :surfaced } else { none }
 }
 
-pub fn Dive.surface(edit self) { @has_surfaced = true }
+pub fn Dive.surface(edit self) {
+  // It ends the dive, and leaves all that the report tells as it was.
+  claim @ending() is not none
+  claim identical(self, Dive { ..old self, has_surfaced: @has_surfaced })
+
+  @has_surfaced = true
+}
 
 pub fn Dive.score(self) -> Int { @specimens.sum(sealed => sealed.points()) }
 
@@ -218,6 +224,9 @@ pub fn Dive.shut_lid(edit self) -> Snap {
   claim if result is not :caught(_) {
     identical(@free, old @free) and identical(@specimens, old @specimens)
   }
+
+  // The lid neither drains the battery nor tops it up.
+  claim @ticks == old @ticks
 
   if not @can_shut_lid() { return :not_ready }
   @lid_wait = lid_ticks

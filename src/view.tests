@@ -188,6 +188,17 @@ test "a second Enter doesn't turn the news of a catch into a miss, but a later m
   expect game.press("\r").contains("Missed")
 }
 
+test "ending the dive while a jar is being stowed keeps every specimen" {
+  var game = playing(dive.empty_sea())
+  for _ in 0..2 {
+    _ = game.wait(1500ms)
+    dive.add_animal(edit game.app.dive, :salp, sea.vec(9.0, 0.0))
+    expect game.press("\r").contains("Salp sealed.")
+  }
+
+  expect game.press("pe").contains("You surfaced early. Site 1: 2 specimens, 40 points.")
+}
+
 test "each row of the list brings up that animal's own key and map" {
   set_time_limit(120s)
   var game = Game {}

@@ -4,10 +4,21 @@
 - **What is the water's "change"?** We compare the flow in an animal's cell with that cell's
   average over about the last half second. So a strong, steady current frightens nothing.
 - **What if two animals are wholly inside when the lid shuts?** The jar keeps the deeper one, and
-  the other stays free.
+  the other stays free. It's then inside the next jar, so it's usually an easy second catch.
 - **Does a miss use up a jar?** No, since that jar would hold none. The lid opens again.
 - **What gives when the jar squeezes an animal against the seabed, or the top of the sea?** The
-  edge gives 3 cm, which is a third of the smallest body, and then the arm stops.
+  edge gives 3 cm, which is a third of the smallest body, and then the arm stops. Nothing on screen
+  says why, and the dotted guide doesn't foresee it. Should a notice explain it?
+- **Should the lid be solid while it opens?** It isn't, so after a miss an animal can drift through
+  leaves that are drawn shut. A solid lid would need a rule for an animal that's half in.
+- **How wide is the current that caused a dart?** Only the animal's own cell decides, but the map
+  blames the eight cells round it too, even calm ones. Blaming just the one would be more exact, but
+  the `!` would often hide its arrow.
+- **Should a catch's time round up?** It does, so one in the last second is listed at 4:00. Rounded
+  down, it would add up to 4:00 with what the battery showed.
+- **Should the battery keep real time on a slow terminal?** It doesn't. The whole game slows down
+  with the drawing, to about a fifth of its speed over a 1 Mbit/s link. The alternative is to skip
+  frames, which gives the pilot less chance to react.
 
 ## Rules that must always hold
 1. A catch counts only if the animal is wholly inside when the lid shuts, and then it always does.
@@ -25,6 +36,7 @@
 ## Other rules
 - An animal's own cell is the 4 cm square that its center is in. Its body is a circle.
 - The glass is solid. The arm and the hull aren't, so animals pass beside them and each other.
+- Water runs through the glass, so the tide can hold an animal against a jar that's still.
 - The sea's edges turn animals back, but the glass can press one a little way past them. If it
   would press one further than rule 8 allows, the whole arm stops and lets go of its levers.
 - The alarm gauge is for the animal nearest the jar's mouth. It shows the change in its water as a
@@ -37,8 +49,9 @@
 - The battery runs down with time alone. It waits during a pause, and while the terminal is too
   small. The dive also ends when the fifth jar has been stowed.
 - A map covers the times when its animal was within 28 cm of the mouth, darting, or in water faster
-  than any tide. A current helped if it ran toward the jar's middle, and spoiled the catch if it ran
-  away or caused a dart. Each cell shows a current that caused a dart, or else its fastest.
+  than any tide. It has arrows in the animal's own cell and the eight round it. A current helped if
+  it ran the way from the animal to the jar's middle at the time, and spoiled the catch if it ran the
+  other way or caused a dart. Each cell shows a current that caused a dart, or else its fastest.
 - A map's key adds up how far its animal went with the water, toward the jar and away. Water that
   ran on while the glass, an edge or a dart held the animal back doesn't count.
 - A specimen's map shows the jar where its lid shut. Any other shows it where it was when the animal

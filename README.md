@@ -22,7 +22,8 @@ larger one.
 | P, Q or Esc | Pause, and then E ends the dive early |
 
 Tap a joint's key once to creep, twice to sweep and three times to rush. The joint keeps turning
-until you tap its other key. A dotted line shows where the jar's mouth is heading.
+until you tap its other key, or it reaches its end stop or the seabed. A dotted line shows where the
+jar's mouth is heading. If the jar squeezes an animal against an edge of the sea, the whole arm stops.
 
 - **Creep** the last stretch, mouth first. The glass turns green when an animal is wholly inside.
 - **Sweep** behind an animal to waft it toward the jar. Watch its alarm gauge: the more points a
@@ -36,10 +37,11 @@ that helped, `⇒` is one that spoiled the catch, and `!` is a dart.
 ## What's proved
 - **The catch.** While the dive is on and the lid is open, shutting it catches an animal exactly when
   one is wholly inside, going by that animal's own size and place. A body that's past the glass or
-  the mouth never counts as inside, and one with room all round always does.
+  the mouth never counts as inside, and one with room all round always does. Working out where the
+  arm holds the jar, and that the lid opens again, are only tested.
 - **One to a jar.** A catch moves exactly one animal, which was wholly inside, from the sea to a jar
-  of its own. Neither a miss nor the passing of time adds, loses or swaps a species, or changes a
-  sealed jar. There are never more than five specimens.
+  of its own. A miss, the passing of time and ending the dive early never add, lose or swap a
+  species, or change a sealed jar. There are never more than five specimens.
 - **Drifting and darting.** In every tick, each drifting animal darts exactly when the change in its
   own cell's water exceeds its species' tolerance. Its cell is the 4 cm square that its center is in.
   If it's found to be clear of the jar and the edges, it moves exactly with that water. Every dart
@@ -56,14 +58,17 @@ that helped, `⇒` is one that spoiled the catch, and `!` is a dart.
   the bar are only tested.
 - **The list.** It has an entry for each animal, with the specimens first and in order. A jar records
   when and where its lid shut and whether its animal was in silt, and its line says "silty" or
-  "clear" to match. The names, times and points that are printed are only tested.
+  "clear" to match. Finding the silt, and the names, times and points that are printed, are only
+  tested.
 - **The darts on a map.** Each dart is recorded once, where it began, and the animal's count of darts
   agrees with that record. The rest of the record, the drawing and the key are only tested.
-- **The battery** runs down with every tick, and once it's flat nothing more is caught and time stops.
+- **The battery** runs down with every tick, and the lid doesn't affect it. Once it's flat, nothing
+  more is caught and time stops. That the ticks add up to four minutes is only tested.
 
 ## What's only tested
 - The maps. Each animal's record is compared with an onlooker's log of random dives, and the maps of
-  two whole dives are read back a character at a time, at three sizes.
+  two whole dives are read back a character at a time, at three sizes. The key's distances are
+  checked against how far each animal really moved.
 - That the glass never overlaps an animal, and that the mouth is the only way into the jar.
 - The water and the silt, the arm's movement and end stops, the score, the screens and the keys.
 - The balance of the game: a creep catches every species, a rush frightens every one, and a patient

@@ -317,10 +317,15 @@ fn Dive.is_clear_of_glass(self, animal: Creature) -> Bool {
   min(from_side.length(), from_base.length()) >= animal.species.radius
 }
 
-test "the arm stops before it buries an animal in the seabed, and can then back off" {
-  species = each(Species.all)
+// Turning the shoulder clockwise will bring the jar down on an animal that lies on the seabed.
+pub fn cornering(species: Species) -> Dive {
   var dive = empty_sea(Arm.new(-78.0, 0.0, -7.0))
   dive.free.push(Creature { species, position: vec(133.0, species.radius) })
+  dive
+}
+
+test "the arm stops before it buries an animal in the seabed, and can then back off" {
+  var dive = cornering(each(Species.all))
   for _ in 0..each(1, 2) { dive.arm.push_lever(:shoulder, :clockwise) }
   while dive.arm.motor(:shoulder).lever != 0 {
     dive.tick()

@@ -6,9 +6,6 @@
 - **What if two animals are wholly inside when the lid shuts?** The jar keeps the deeper one, and
   the other stays free. It's then inside the next jar, so it's usually an easy second catch.
 - **Does a miss use up a jar?** No, since that jar would hold none. The lid opens again.
-- **What gives when the jar squeezes an animal against the seabed, or the top of the sea?** The
-  edge gives 3 cm, which is a third of the smallest body, and then the arm stops. Nothing on screen
-  says why, and the dotted guide doesn't foresee it. Should a notice explain it?
 - **Should the lid be solid while it opens?** It isn't, so after a miss an animal can drift through
   leaves that are drawn shut. A solid lid would need a rule for an animal that's half in.
 - **How wide is the current that caused a dart?** Only the animal's own cell decides, but the map
@@ -32,13 +29,21 @@
 7. The specimen list and the map tell what really happened.
 8. No part of an animal is ever more than 3 cm past the sea's edge.
 9. "Wholly inside. Press Enter!" shows exactly when Enter would catch.
+10. The game says that a squeeze stopped the arm only if one did in the last two seconds, and then
+    always does, unless the prompt or the lid's news is showing.
 
 ## Other rules
 - An animal's own cell is the 4 cm square that its center is in. Its body is a circle.
 - The glass is solid. The arm and the hull aren't, so animals pass beside them and each other.
 - Water runs through the glass, so the tide can hold an animal against a jar that's still.
-- The sea's edges turn animals back, but the glass can press one a little way past them. If it
-  would press one further than rule 8 allows, the whole arm stops and lets go of its levers.
+- The sea's edges turn animals back, but give 3 cm when the glass presses one against them. If it
+  would press one further, that's a squeeze: the whole arm stops and lets go of its levers. The
+  dotted guide needn't foresee it.
+- After a squeeze, the line under the scene reads "Arm stopped: the jar is squeezing an animal. Back
+  away." for two seconds of battery from the latest one, in place of the alarm gauge or the line
+  about silt. That time runs on behind the prompt and the lid's news.
+- An end stop, the seabed and Space aren't squeezes. But the arm coasts for a moment after Space, and
+  a squeeze that cuts that short is reported like any other.
 - The alarm gauge is for the animal nearest the jar's mouth. It shows the change in its water as a
   share of its tolerance, rounded up to a twelfth, and calls it uneasy above a half.
 - A dart lasts a second, and heads away from the jar's base.

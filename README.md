@@ -23,7 +23,8 @@ larger one.
 
 Tap a joint's key once to creep, twice to sweep and three times to rush. The joint keeps turning
 until you tap its other key, or it reaches its end stop or the seabed. A dotted line shows where the
-jar's mouth is heading. If the jar squeezes an animal against an edge of the sea, the whole arm stops.
+jar's mouth is heading. If the jar squeezes an animal against an edge of the sea, the whole arm stops,
+and the line under the scene tells you to back away.
 
 - **Creep** the last stretch, mouth first. The glass turns green when an animal is wholly inside.
 - **Sweep** behind an animal to waft it toward the jar. Watch its alarm gauge: the more points a

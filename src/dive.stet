@@ -38,7 +38,8 @@ pub type Snap = caught(Species) | missed | not_ready
 
 pub type Ending = battery_flat | jars_full | surfaced
 
-// `lid_wait` is the number of ticks until the lid is open.
+// `lid_wait` is the number of ticks until the lid is open. `squeezed_at` is what `ticks` was just
+// after a squeeze last stopped the arm.
 pub type Dive {
   pub arm: Arm,
   pub readonly water: Water,
@@ -48,6 +49,7 @@ pub type Dive {
   pub readonly specimens: List<Specimen> = [],
   pub readonly lid_wait: Size = 0,
   pub readonly ticks: Size = 0,
+  pub readonly squeezed_at: Size? = none,
   has_surfaced: Bool = false,
 }
   claim @specimens.size <= jar_count and @ticks <= battery_ticks
@@ -297,7 +299,7 @@ pub fn Dive.tick(edit self) {
 
   if @ending() is not none { return }
   before = @arm.pose()
-  move_arm(edit @arm, @free)
+  is_stopped = move_arm(edit @arm, @free)
   after = @arm.pose()
   var pushes = paddles(before, after)
   if @lid_wait > lid_ticks - squirt_ticks { pushes += squirt(after.jar) }
@@ -308,9 +310,11 @@ pub fn Dive.tick(edit self) {
 
   if @lid_wait > 0 { @lid_wait -= 1 }
   @ticks += 1
+  if is_stopped { @squeezed_at = @ticks }
 }
 
-fn move_arm(edit driven: Arm, animals: [Creature]) {
+// Returns whether a squeeze stopped the arm, which it can't if the jar wasn't going to move.
+fn move_arm(edit driven: Arm, animals: [Creature]) -> Bool {
   // The jar either stays where it is, or leaves every animal room to get out of its way.
   spec start = (old driven).pose().jar
   claim identical(driven.pose().jar, start)
@@ -321,8 +325,10 @@ fn move_arm(edit driven: Arm, animals: [Creature]) {
   (before, after) = (driven.pose().jar, moved.pose().jar)
   if animals.any(animal => barriers.is_pinned(animal, before, after)) {
     driven.halt()
+    after != before
   } else {
     driven = moved
+    false
   }
 }
 

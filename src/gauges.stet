@@ -58,6 +58,9 @@ pub fn draw_notice(edit frame: Frame, shown: Notice) {
     :sealed(species) => frame.put(1, 0, "{species.title} sealed.", good_news)
     :missed => frame.put(1, 0, "Missed: nothing was wholly inside.", Style { color: :red })
     :press_enter => frame.put(1, 0, "Wholly inside. Press Enter!", good_news)
+    :squeezed => frame.put(1, 0, "Arm stopped: the jar is squeezing an animal. Back away.", Style {
+      color: :yellow,
+    })
     :nearest(species, alarm, mood) => {
       frame.put(1, 0, "Nearest: {species.title.pad_end(12)} alarm ", Style {})
       frame.append("{bar(alarm, 12)} {mood.name}", Style { color: color_of(mood) })

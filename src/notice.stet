@@ -3,6 +3,9 @@ import ./app { App }
 import ./creature { Creature, Species }
 import ./dive { Dive }
 import ./field
+import ./sea
+
+const squeeze_notice_ticks = 2 * sea.ticks_per_second
 
 pub type Mood = calm | uneasy | darting
 
@@ -10,6 +13,7 @@ pub type Notice =
   | sealed(Species)
   | missed
   | press_enter
+  | squeezed
   | nearest(species: Species, alarm: F64, mood: Mood)
   | nearest_in_silt
   | empty_sea
@@ -21,7 +25,8 @@ fn lid_fills_a_jar(app: App) -> Bool {
   trial.dive.specimens.size > app.dive.specimens.size
 }
 
-// Says what the lid just did or would do now, or else how the animal that's nearest the jar is.
+// Says what the lid just did or would do now, or that a squeeze just stopped the arm, or else how
+// the animal that's nearest the jar is.
 pub fn of(app: App) -> Notice {
   // The pilot is told to press Enter exactly when that would catch something.
   claim (result is :press_enter) == (app.stage is :diving and lid_fills_a_jar(app))
@@ -31,6 +36,10 @@ pub fn of(app: App) -> Notice {
   }
 
   if app.stage is :diving and app.dive.would_catch() { return :press_enter }
+  if app.dive.squeezed_at is some(then) and app.dive.ticks - then < squeeze_notice_ticks {
+    return :squeezed
+  }
+
   mouth = app.dive.arm.pose().jar.mouth()
   nearest =
     app.dive.free.min_by(animal => (animal.position - mouth).length()) else return :empty_sea

@@ -216,3 +216,21 @@ test "a current is credited with no more than an animal really moved, and all of
 
   expect held_ticks >= 500 and free_ticks >= 500
 }
+
+test "a dart is blamed on the three cells that changed too much, and not on the six calm ones" {
+  var dive = Dive.new(1)
+  for _ in 0..20 { dive.tick() }
+  for _ in 0..3 { dive.arm.push_lever(:shoulder, :clockwise) }
+  for _ in 0..3 { dive.tick() }
+  dive.surface()
+
+  angel = dive.free.first_where(free => free.species is :sea_angel) else panic("a site has one")
+  expect angel.darts == 1
+  own = field.cell_at(angel.track.darts[0])
+
+  // These go from left to right, starting with the row below.
+  effects = own.with_neighbors().map(cell => angel.track.currents[cell].effect)
+  expect effects[..3] == [:helped, :startled, :startled]
+  expect effects[3..6] == [:helped, :startled, :helped]
+  expect effects[6..] == [:helped, :helped, :helped]
+}

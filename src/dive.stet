@@ -3,7 +3,7 @@ import random { Rng }
 import ./arm { Arm, Pose }
 import ./barriers { is_in_bounds }
 import ./creature { Creature, Species }
-import ./field
+import ./field { Cell }
 import ./jar { Jar }
 import ./sea { Vec, vec }
 import ./silt { Silt }
@@ -276,8 +276,28 @@ spec fn records_dart(was: Creature, now: Creature) -> Bool {
   now.darts == was.darts + 1 and identical(now.track.darts, was.track.darts + [was.position])
 }
 
+// A cell takes the blame for a dart only as that begins, and only if its own change exceeds the
+// animal's tolerance. The animal's own cell always does, and no cell is ever let off.
+spec fn blames_fairly(was: Creature, now: Creature, water: Water) -> Bool {
+  opaque
+  has_darted = now.darts > was.darts
+  (not has_darted or now.track.blames(field.cell_at(was.position))) and every cell: Cell {
+    if was.track.blames(cell) {
+      now.track.blames(cell)
+    } else if now.track.blames(cell) {
+      has_darted and water.flow(cell).change > was.species.tolerance
+    }
+  }
+}
+
 pub fn Dive.tick(edit self) {
   claim every index, was in old @free { index < @free.size and records_dart(was, @free[index]) }
+  claim if (old self).ending() is none {
+    every index, was in old @free {
+      index < @free.size and blames_fairly(was, @free[index], @water)
+    }
+  }
+
   claim if (old self).ending() is none {
     every index, was in old @free {
       index < @free.size
@@ -335,6 +355,7 @@ fn move_arm(edit driven: Arm, animals: [Creature]) -> Bool {
 fn move_animal(edit animal: Creature, water: Water, before: Jar, after: Jar) {
   claim animal.species == old animal.species
   claim records_dart(old animal, animal)
+  claim blames_fairly(old animal, animal, water)
   claim follows_own_water(old animal, animal, water, before, after)
   claim if is_in_bounds(animal.species, old animal.position) {
     is_in_bounds(animal.species, animal.position)

@@ -1,6 +1,5 @@
 import ./arm { Joint }
 import ./autopilot
-import ./field { Cell }
 
 fn Dive.run(edit self, seconds: Int) {
   for _ in 0..seconds * sea.ticks_per_second { @tick() }

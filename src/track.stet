@@ -38,6 +38,11 @@ pub type Activity = drifting | starting_dart | darting
 
 pub fn Track.new() -> Track { Track {} }
 
+// Says whether the map blames a dart on the water in this cell.
+pub spec fn Track.blames(self, cell: Cell) -> Bool {
+  @currents.get(cell) is some(current) and current.effect is :startled
+}
+
 // Records one tick, in which the animal moved by `step` from `position`.
 pub fn Track.record(
   edit self,

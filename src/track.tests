@@ -110,14 +110,15 @@ fn watch(edit dive: Dive, index: Size, seed: Int) -> List<Sighting> {
 
 // Returns the current that mattered most in a cell, of all that ran there with the animal beside
 // it.
-fn telling_current(covered: [Sighting], cell: Cell) -> Current? {
+fn telling_current(covered: [Sighting], cell: Cell, tolerance: F64) -> Current? {
   var ran = List<Current>()
   for seen in covered {
     own = field.cell_at(seen.position)
     if (own.column - cell.column).abs() > 1 or (own.row - cell.row).abs() > 1 { continue }
     velocity = seen.water.velocity(cell)
     drift: Effect = if seen.toward_jar(velocity) > 0.0 { :helped } else { :pushed_away }
-    ran.push(Current { velocity, effect: if seen.is_startled { :startled } else { drift } })
+    is_to_blame = seen.is_startled and seen.water.flow(cell).change > tolerance
+    ran.push(Current { velocity, effect: if is_to_blame { :startled } else { drift } })
   }
 
   if ran.any(current => current.effect is :startled) {
@@ -134,14 +135,18 @@ test "each animal's track agrees with what an onlooker saw of the dive" {
     for index in 0..7 {
       var dive = Dive.new(site)
       covered = watch(edit dive, index, site)
-      track = dive.free[index].track
+      (track, tolerance) = (dive.free[index].track, dive.free[index].species.tolerance)
       expect track.darts == covered.filter(seen => seen.is_startled).map(seen => seen.position)
 
       gains = covered.map(seen => seen.carried())
       expect track.toward.is_near(gains.sum(gain => max(gain, 0.0)), 1e-9)
       expect track.away.is_near(gains.sum(gain => max(-gain, 0.0)), 1e-9)
       for cell in field.all_cells() {
-        expect track.currents.get(cell) == telling_current(covered, cell)
+        expect track.currents.get(cell) == telling_current(covered, cell, tolerance)
+      }
+
+      for point in track.darts {
+        expect track.currents[field.cell_at(point)].effect is :startled
       }
 
       var trail = List<Vec>()

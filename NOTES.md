@@ -8,9 +8,6 @@
 - **Does a miss use up a jar?** No, since that jar would hold none. The lid opens again.
 - **Should the lid be solid while it opens?** It isn't, so after a miss an animal can drift through
   leaves that are drawn shut. A solid lid would need a rule for an animal that's half in.
-- **How wide is the current that caused a dart?** Only the animal's own cell decides, but the map
-  blames the eight cells round it too, even calm ones. Blaming just the one would be more exact, but
-  the `!` would often hide its arrow.
 - **Should a catch's time round up?** It does, so one in the last second is listed at 4:00. Rounded
   down, it would add up to 4:00 with what the battery showed.
 - **Should the battery keep real time on a slow terminal?** It doesn't. The whole game slows down
@@ -31,6 +28,8 @@
 9. "Wholly inside. Press Enter!" shows exactly when Enter would catch.
 10. The game says that a squeeze stopped the arm only if one did in the last two seconds, and then
     always does, unless the prompt or the lid's news is showing.
+11. A map never blames a dart on water whose change was within that animal's tolerance, and the
+    record behind it always blames the animal's own cell.
 
 ## Other rules
 - An animal's own cell is the 4 cm square that its center is in. Its body is a circle.
@@ -56,7 +55,9 @@
 - A map covers the times when its animal was within 28 cm of the mouth, darting, or in water faster
   than any tide. It has arrows in the animal's own cell and the eight round it. A current helped if
   it ran the way from the animal to the jar's middle at the time, and spoiled the catch if it ran the
-  other way or caused a dart. Each cell shows a current that caused a dart, or else its fastest.
+  other way or caused a dart. Of the nine cells, those caused a dart whose own change exceeded the
+  species' tolerance in the tick when it began. Each cell shows a current that caused a dart, or
+  else its fastest.
 - A map's key adds up how far its animal went with the water, toward the jar and away. Water that
   ran on while the glass, an edge or a dart held the animal back doesn't count.
 - A specimen's map shows the jar where its lid shut. Any other shows it where it was when the animal

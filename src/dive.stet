@@ -371,7 +371,7 @@ fn move_animal(edit animal: Creature, water: Water, before: Jar, after: Jar) {
   } else if animal.motion is :drifting {
     :drifting
   } else {
-    :starting_dart
+    :starting_dart(animal.species.tolerance)
   }
 
   animal.track.record(start, animal.position - start, activity, water, after)

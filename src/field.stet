@@ -34,6 +34,8 @@ pub fn all_cells() -> List<Cell> {
 }
 
 pub fn Cell.with_neighbors(self) -> List<Cell> {
+  claim result.has(self)
+
   var cells = List<Cell>()
   for row in max(@row - 1, 0)..=min(@row + 1, rows - 1) {
     for column in max(@column - 1, 0)..=min(@column + 1, columns - 1) {

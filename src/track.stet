@@ -33,8 +33,9 @@ pub type Track {
   // A map is drawn only if there's a peak, so no dart or trail is recorded without one.
   claim if @peak is none { @darts.is_empty() and @trail.is_empty() }
 
-// What an animal was doing in a tick.
-pub type Activity = drifting | starting_dart | darting
+// What an animal was doing in a tick. `tolerance` is the change in the water that it would have put
+// up with.
+pub type Activity = drifting | starting_dart(tolerance: F64) | darting
 
 pub fn Track.new() -> Track { Track {} }
 
@@ -54,8 +55,16 @@ pub fn Track.record(
 ) {
   claim identical(
     @darts,
-    if activity is :starting_dart { old @darts + [position] } else { old @darts },
+    if activity is :starting_dart(_) { old @darts + [position] } else { old @darts },
   )
+
+  claim every cell: Cell {
+    @blames(cell)
+      == ((old self).blames(cell)
+        or (activity is :starting_dart(tolerance)
+          and field.cell_at(position).with_neighbors().has(cell)
+          and water.flow(cell).change > tolerance))
+  }
 
   own = field.cell_at(position)
   speed = water.velocity(own).length()
@@ -70,7 +79,7 @@ pub fn Track.record(
     }
   }
 
-  if activity is :starting_dart { @darts.push(position) }
+  if activity is :starting_dart(_) { @darts.push(position) }
   if not (@trail.last() is some(last) and (position - last).length() < trail_spacing) {
     @trail.push(position)
   }
@@ -84,7 +93,8 @@ pub fn Track.record(
 
   for cell in own.with_neighbors() {
     velocity = water.velocity(cell)
-    effect: Effect = if activity is :starting_dart {
+    effect: Effect = if activity is :starting_dart(tolerance)
+        and water.flow(cell).change > tolerance {
       :startled
     } else if velocity.dot(to_jar) > 0.0 {
       :helped
@@ -100,6 +110,10 @@ pub fn Track.record(
 pub fn Current.weight(self) -> (Bool, F64) { (@effect is :startled, @velocity.length()) }
 
 fn Track.note(edit self, cell: Cell, current: Current) {
+  claim every other: Cell {
+    @blames(other) == ((old self).blames(other) or (other == cell and current.effect is :startled))
+  }
+
   if @currents.get(cell) is some(known) and known.weight() >= current.weight() { return }
   @currents[cell] = current
 }

@@ -50,10 +50,20 @@ test "a cell keeps its fastest current, and so does the peak" {
 }
 
 test "a current that caused a dart spoiled the catch, even if it ran toward the jar" {
+  water = running_right(5.0)
+  tolerance = water.flow(field.cell_at(animal)).change / 2.0
   var track = Track.new()
-  track.drift(:starting_dart, running_right(5.0), jar_on_right)
+  track.drift(:starting_dart(tolerance), water, jar_on_right)
   track.drift(:darting, running_right(20.0), jar_on_right)
   expect track.at_animal().effect is :startled and track.darts == [animal]
+}
+
+test "a change that only equals the tolerance isn't blamed, though a greater one beside it is" {
+  water = running_right(10.0)
+  cells = field.cell_at(animal).with_neighbors().sorted_by(cell => water.flow(cell).change)
+  var track = Track.new()
+  track.drift(:starting_dart(water.flow(cells[0]).change), water, jar_on_right)
+  expect track.currents[cells[0]].effect is :helped and track.currents[cells[8]].effect is :startled
 }
 
 test "far from the jar, only a dart or a fast current is recorded" {
@@ -61,7 +71,7 @@ test "far from the jar, only a dart or a fast current is recorded" {
   var track = Track.new()
   track.drift(:drifting, Water.still(), far)
   expect track.trail.is_empty() and track.currents.is_empty() and track.peak is none
-  track.drift(:starting_dart, Water.still(), far)
+  track.drift(:starting_dart(0.6), Water.still(), far)
   expect track.darts == [animal]
   track.drift(:drifting, running_right(10.0), far)
   expect track.away > 0.0

@@ -1,3 +1,4 @@
+import extra/tui { Frame }
 import ./dive { add_animal, add_silt, empty_sea }
 import ./creature { Species }
 import ./sea { vec }
@@ -41,4 +42,27 @@ test "five catches are listed in order, under a headline that says the jars are 
     "4 Salp        0:06 20 clear",
     "5 Comb jelly  0:08 30 clear",
   ]
+}
+
+// Returns the battery's line and the list's, for a salp that's caught at once.
+fn catch_now(dive: Dive) -> (Text, Text) {
+  var trial = copy dive, frame = Frame.new((80, 1))
+  add_animal(edit trial, :salp, vec(9.0, 0.0))
+  gauges.draw_supplies(edit frame, trial)
+  expect trial.shut_lid() == :caught(:salp)
+  (frame.text(), lines(trial)[0])
+}
+
+test "a catch's time is rounded down, and the battery's up" {
+  set_time_limit(120s)
+  var dive = empty_sea()
+  for (ticks, listed, left) in [
+    (281, "0:14", "3:46"),
+    (300, "0:15", "3:45"),
+    (4799, "3:59", "0:01"),
+  ] {
+    while dive.ticks < ticks { dive.tick() }
+    (battery, line) = catch_now(dive)
+    expect battery.contains(" {left} ") and line == "1 Salp        {listed} 20 clear"
+  }
 }

@@ -66,3 +66,22 @@ test "a catch's time is rounded down, and the battery's up" {
     expect battery.contains(" {left} ") and line == "1 Salp        {listed} 20 clear"
   }
 }
+
+// Reads the clock in a line, as a number of seconds.
+fn seconds_in(line: Str) -> Int {
+  colon = line.find(':') else panic("the line has a clock")
+  minutes = line[colon - 1..colon].to_int() else panic("a clock has minutes")
+  60 * minutes + (line[colon + 1..colon + 3].to_int() else panic("a clock has seconds"))
+}
+
+test "in every tick of a dive, a catch's listed time and the battery's add up to four minutes" {
+  set_time_limit(120s)
+  var dive = empty_sea()
+  while dive.ending() is none {
+    (battery, line) = catch_now(dive)
+    expect seconds_in(line) + seconds_in(battery) == 240
+    dive.tick()
+  }
+
+  expect dive.ticks == 4800
+}

@@ -8,8 +8,6 @@
 - **Does a miss use up a jar?** No, since that jar would hold none. The lid opens again.
 - **Should the lid be solid while it opens?** It isn't, so after a miss an animal can drift through
   leaves that are drawn shut. A solid lid would need a rule for an animal that's half in.
-- **Should a catch's time round up?** It does, so one in the last second is listed at 4:00. Rounded
-  down, it would add up to 4:00 with what the battery showed.
 - **Should the battery keep real time on a slow terminal?** It doesn't. The whole game slows down
   with the drawing, to about a fifth of its speed over a 1 Mbit/s link. The alternative is to skip
   frames, which gives the pilot less chance to react.
@@ -30,6 +28,7 @@
     always does, unless the prompt or the lid's news is showing.
 11. A map never blames a dart on water whose change was within that animal's tolerance, and the
     record behind it always blames the animal's own cell.
+12. A catch's listed time, and what the battery showed as its lid shut, add up to 4:00.
 
 ## Other rules
 - An animal's own cell is the 4 cm square that its center is in. Its body is a circle.
@@ -63,5 +62,5 @@
 - A specimen's map shows the jar where its lid shut. Any other shows it where it was when the animal
   was in its fastest water. Where marks share a character, `!` hides `@`, which hides `o`, which
   hides an arrow.
-- The list gives each catch's time from the start of the dive, rounded up to a second.
+- The list gives each catch's time from the start of the dive, rounded down to a second.
 - Nothing is saved between dives.

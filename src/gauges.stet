@@ -21,10 +21,12 @@ const pace_colors: [tui.Color; 4] = [:usual, :green, :yellow, :red]
 const lever_columns = [1, 30, 55]
 
 // Rounds up, so that a battery reads 0:00 only when it's flat.
-pub fn clock(ticks: Int) -> Text {
-  seconds = ticks.ceil_div(sea.ticks_per_second)
-  "{seconds / 60}:{(seconds % 60).zero_pad(2)}"
-}
+pub fn clock(ticks: Int) -> Text { as_minutes(ticks.ceil_div(sea.ticks_per_second)) }
+
+// Rounds down, so that the time taken and the battery's clock add up to the whole dive.
+pub fn stopwatch(ticks: Size) -> Text { as_minutes(ticks / sea.ticks_per_second) }
+
+fn as_minutes(seconds: Int) -> Text { "{seconds / 60}:{(seconds % 60).zero_pad(2)}" }
 
 // `share` is from 0 to 1, and more than that just fills the bar.
 fn bar(share: F64, width: Size) -> Text {

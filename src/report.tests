@@ -23,7 +23,7 @@ test "the list has each catch's time, points and silt, and then those that got a
 
   expect headline(7, dive) == "You surfaced early. Site 7: 2 specimens, 65 points."
   expect lines(dive)
-    == ["1 Glass squid 0:03 60 clear", "2 Moon jelly  1:01  5 silty", "- Moon jelly  not caught"]
+    == ["1 Glass squid 0:02 60 clear", "2 Moon jelly  1:01  5 silty", "- Moon jelly  not caught"]
 }
 
 test "five catches are listed in order, under a headline that says the jars are full" {

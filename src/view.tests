@@ -89,7 +89,7 @@ test "a flat battery brings up the list of what was caught, and its maps" {
   autopilot.fly(edit game.app.dive, 1)
   screen = game.wait(tick)
   expect screen.contains("The battery is flat. Site 1: 3 specimens, 80 points.")
-  expect screen.contains("1 Comb jelly  1:04 30 clear") and screen.count("not caught") == 4
+  expect screen.contains("1 Comb jelly  1:03 30 clear") and screen.count("not caught") == 4
 
   // Each row has a map of its own.
   expect screen.contains("Currents round the comb jelly") and screen.contains("helped: 7 cm")
@@ -139,7 +139,7 @@ test "the keys alone can catch the glass squid, and it's on the list" {
 
   screen = game.press("\r")
   expect screen.contains("Glass squid sealed.") and screen.contains("[*][ ][ ][ ][ ]    Score 60")
-  expect game.press("pe").contains("1 Glass squid 0:15 60 clear")
+  expect game.press("pe").contains("1 Glass squid 0:14 60 clear")
 }
 
 const prompt = "Wholly inside. Press Enter!"

@@ -319,3 +319,14 @@ test "neither an end stop nor the seabed is called a squeeze" {
   expect not game.notices(40).has(squeeze)
   expect game.app.dive.arm.motor(joint).lever == 0
 }
+
+test "the lid takes a second and a half to open, and Enter does nothing until then" {
+  var game = Game {}
+  expect game.press("\r").contains("Missed")
+  _ = game.notices(29)
+
+  // If this Enter shut the lid, the news would last past the next tick.
+  expect game.press("\r").contains("Missed")
+  expect is_gauge(game.notices(1)[0]) and game.app.dive.ticks == 30
+  expect game.press("\r").contains("Missed")
+}

@@ -98,13 +98,20 @@ pub fn empty_sea(start: Arm = Arm.new()) -> Dive {
   Dive { ..Dive.new(0), arm: start, water: Water.still(), free: [] }
 }
 
-// Only this module can set up a dive, so other modules' tests do it through these two.
+// Only this module can set up a dive, so other modules' tests do it through these.
 pub fn add_animal(edit dive: Dive, species: Species, local: Vec) { dive.place(species, local) }
 
 // Raises a small cloud at a point in the jar's frame.
 pub fn add_silt(edit dive: Dive, local: Vec) {
   cloud = Paddle { position: dive.arm.pose().jar.to_sea(local), velocity: vec(100.0, 0.0) }
   for _ in 0..5 { dive.silt.tick(Water.still(), [cloud]) }
+}
+
+// Fills the whole sea with silt that can't be seen through.
+pub fn fill_with_silt(edit dive: Dive) {
+  clouds =
+    field.all_cells().map(cell => Paddle { position: cell.middle(), velocity: vec(100.0, 0.0) })
+  for _ in 0..5 { dive.silt.tick(Water.still(), clouds) }
 }
 
 test "the lid catches an animal that's wholly inside, whichever way the jar points" {

@@ -1,11 +1,17 @@
 import ./creature { Species }
-import ./dive { add_animal, empty_sea }
+import ./dive { add_animal, empty_sea, fill_with_silt }
 
-// Returns the middle of each character of this ink. Here one is 1 cm wide and 2 cm tall.
-fn places_of(ink: Tint, dive: Dive) -> List<Vec> {
-  var frame = Frame.new((160, 40)), places = List<Vec>()
+// Here a character is 1 cm wide and 2 cm tall.
+fn scene_of(dive: Dive) -> Frame {
+  var frame = Frame.new((160, 40))
   draw(edit frame, dive)
-  for row, runs in frame.runs() {
+  frame
+}
+
+// Returns the middle of each character of this ink.
+fn places_of(ink: Tint, dive: Dive) -> List<Vec> {
+  var places = List<Vec>()
+  for row, runs in scene_of(dive).runs() {
     for column, color in runs.flat_map(run => List.filled(run.text.char_count(), run.style.color)) {
       if color == picture.color_of(ink) {
         places.push(vec(F64(column) + 0.5, 75.0 - 2.0 * F64(row)))
@@ -35,5 +41,32 @@ test "the glass is drawn where the lid takes it to be" {
   expect drawn.all(local => max((local.x - 9.5).abs() - 9.5, local.y.abs() - 8.5).abs() < 1.2)
   for corner in [vec(0.0, 8.5), vec(0.0, -8.5), vec(19.0, 8.5), vec(19.0, -8.5)] {
     expect drawn.any(local => (local - corner).length() < 1.2)
+  }
+}
+
+// Returns the characters of this ink, in reading order.
+fn text_in(ink: Tint, dive: Dive) -> Text {
+  scene_of(dive)
+    .runs()
+    .flat_map(runs => runs.filter(run => run.style.color == picture.color_of(ink)))
+    .map(run => copy run.text)
+    .join("")
+}
+
+test "silt that can't be seen through hides all of an animal, and none of the glass or the arm" {
+  species = each(Species.all)
+  var clear = empty_sea(), just_silt = empty_sea()
+  add_animal(edit clear, species, vec(30.0, 0.0))
+  var silty = copy clear
+  fill_with_silt(edit silty)
+  fill_with_silt(edit just_silt)
+  expect field.all_cells().all(cell => silty.silt.murk_at(cell.middle()) == 1.0)
+
+  expect not text_in(sprite.ink_of(species), clear).is_blank()
+  expect scene_of(silty).runs() == scene_of(just_silt).runs()
+  for ink in [glass, steel] {
+    expect not text_in(ink, clear).is_blank()
+    expect text_in(ink, silty) == text_in(ink, clear)
+      and places_of(ink, silty) == places_of(ink, clear)
   }
 }

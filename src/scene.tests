@@ -70,3 +70,23 @@ test "silt that can't be seen through hides all of an animal, and none of the gl
       and places_of(ink, silty) == places_of(ink, clear)
   }
 }
+
+test "the guide dots the path that the mouth will take in the next four seconds" {
+  var dive = Dive.new(1)
+  before = scene_of(dive).runs()
+  dive.arm.push_lever(:shoulder, :clockwise)
+  var later = copy dive, path = List<Vec>()
+  for _ in 0..80 {
+    later.tick()
+    path.push(later.arm.pose().jar.mouth())
+  }
+
+  dots = places_of(guide, dive)
+  expect dots.all(dot => path.any(point => (dot - point).length() < 1.2))
+  for tick in 8..=80 by 8 {
+    expect dots.any(dot => (dot - path[tick - 1]).length() < 1.2)
+  }
+
+  dive.arm.stop()
+  expect scene_of(dive).runs() == before
+}

@@ -330,3 +330,24 @@ test "the lid takes a second and a half to open, and Enter does nothing until th
   expect is_gauge(game.notices(1)[0]) and game.app.dive.ticks == 30
   expect game.press("\r").contains("Missed")
 }
+
+// Counts the characters that are in the guide's color.
+fn Game.guide_size(edit self) -> Int {
+  @frame()
+    .runs()
+    .flat_map(runs => runs.filter(run => run.style.color == tui.Color.rgb(84, 150, 150)))
+    .sum(run => run.text.char_count())
+}
+
+test "a tap brings up the guide before the arm has moved, and Space takes it away" {
+  var game = Game {}
+
+  // While the arm is still, all of the guide is one dot in the middle of the mouth.
+  before = game.screen()
+  expect game.guide_size() == 1
+
+  // A creep's dots are close together, so they share characters.
+  _ = game.press("s")
+  expect game.guide_size() == 4
+  expect game.press(" ") == before and game.app.dive.ticks == 0
+}

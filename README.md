@@ -54,6 +54,10 @@ that helped, `⇒` is one that spoiled the catch, and `!` is a dart.
 - **The prompt.** The game chooses "Wholly inside. Press Enter!" exactly when the dive is being
   played and shutting the lid would fill a jar. Drawing those words, and that Enter is what shuts
   the lid, are only tested.
+- **A squeeze.** The dive records one exactly when the jar was about to move and was found to pin an
+  animal, and the jar then stays put. The game chooses "Arm stopped" exactly for the 40 ticks after
+  the latest one, unless it has chosen the prompt or the lid's news. Finding that an animal is
+  pinned, drawing the words, and that a pause stops the ticks are only tested.
 - **The alarm.** An animal's reading is the change in its own cell as a share of its own tolerance,
   to within rounding, for any change up to 10 km a second. Choosing the nearest animal and drawing
   the bar are only tested.
@@ -62,7 +66,10 @@ that helped, `⇒` is one that spoiled the catch, and `!` is a dart.
   "clear" to match. Finding the silt, and the names, times and points that are printed, are only
   tested.
 - **The darts on a map.** Each dart is recorded once, where it began, and the animal's count of darts
-  agrees with that record. The rest of the record, the drawing and the key are only tested.
+  agrees with that record. The record always blames the animal's own cell, and blames a cell only if
+  its own change exceeded that animal's tolerance as a dart began. That it's the eight cells round
+  the animal that can share the blame, the rest of the record, the drawing and the key are only
+  tested.
 - **The battery** runs down with every tick, and the lid doesn't affect it. Once it's flat, nothing
   more is caught and time stops. That the ticks add up to four minutes is only tested.
 
@@ -70,6 +77,8 @@ that helped, `⇒` is one that spoiled the catch, and `!` is a dart.
 - The maps. Each animal's record is compared with an onlooker's log of random dives, and the maps of
   two whole dives are read back a character at a time, at three sizes. The key's distances are
   checked against how far each animal really moved.
+- That a catch's listed time and the battery's clock add up to 4:00, which is tried in every tick of
+  a dive.
 - That the glass never overlaps an animal, and that the mouth is the only way into the jar.
 - The water and the silt, the arm's movement and end stops, the score, the screens and the keys.
 - The balance of the game: a creep catches every species, a rush frightens every one, and a patient

@@ -53,6 +53,7 @@ pub type Dive {
   has_surfaced: Bool = false,
 }
   claim @specimens.size <= jar_count and @ticks <= battery_ticks
+  claim if @squeezed_at is some(then) { then <= @ticks }
   // Every catch was made while there was some battery left.
   claim every sealed in @specimens { sealed.ticks < battery_ticks }
   // No sealed jar has any of its animal sticking out.
@@ -64,6 +65,8 @@ pub type Dive {
 
 // A site is a seed, which decides the tide and where the animals start.
 pub fn Dive.new(site: Int) -> Dive {
+  claim result.squeezed_at is none
+
   var rng = random.new(site)
   start = Arm.new()
   water = Water.with_tide(edit rng)
@@ -230,6 +233,9 @@ pub fn Dive.shut_lid(edit self) -> Snap {
   // The lid neither drains the battery nor tops it up.
   claim @ticks == old @ticks
 
+  // A squeeze's two seconds run on behind the lid's news.
+  claim @squeezed_at == old @squeezed_at
+
   if not @can_shut_lid() { return :not_ready }
   @lid_wait = lid_ticks
   shut_at = @arm.pose().jar
@@ -290,6 +296,14 @@ spec fn blames_fairly(was: Creature, now: Creature, water: Water) -> Bool {
   }
 }
 
+// Returns where the jar would be after a tick in an empty sea, where only the levers, the end stops
+// and the seabed decide that. Only claims call this.
+fn unhindered(driven: Arm) -> Jar {
+  var trial = copy driven
+  trial.tick()
+  trial.pose().jar
+}
+
 pub fn Dive.tick(edit self) {
   claim every index, was in old @free { index < @free.size and records_dart(was, @free[index]) }
   claim if (old self).ending() is none {
@@ -303,6 +317,16 @@ pub fn Dive.tick(edit self) {
       index < @free.size
         and follows_own_water(was, @free[index], @water, (old @arm).pose().jar, @arm.pose().jar)
     }
+  }
+
+  // A squeeze is recorded exactly when the jar was about to move, and that would pin an animal. The
+  // jar then stays put, and otherwise nothing holds it back.
+  spec start = (old @arm).pose().jar
+  spec goal = unhindered(old @arm)
+  spec would_pin = any animal in old @free { barriers.is_pinned(animal, start, goal) }
+  claim if (old self).ending() is none {
+    @squeezed_at == (if would_pin and goal != start { some(@ticks) } else { old @squeezed_at })
+      and identical(@arm.pose().jar, if would_pin { start } else { goal })
   }
 
   // Only the lid catches anything, and no animal comes or goes by itself.
@@ -335,8 +359,13 @@ pub fn Dive.tick(edit self) {
 
 // Returns whether a squeeze stopped the arm, which it can't if the jar wasn't going to move.
 fn move_arm(edit driven: Arm, animals: [Creature]) -> Bool {
-  // The jar either stays where it is, or leaves every animal room to get out of its way.
   spec start = (old driven).pose().jar
+  spec goal = unhindered(old driven)
+  spec would_pin = any animal in animals { barriers.is_pinned(animal, start, goal) }
+  claim result == (would_pin and goal != start)
+  claim identical(driven.pose().jar, if would_pin { start } else { goal })
+
+  // The jar either stays where it is, or leaves every animal room to get out of its way.
   claim identical(driven.pose().jar, start)
     or every animal in animals { not barriers.is_pinned(animal, start, driven.pose().jar) }
 

@@ -31,6 +31,11 @@ pub fn of(app: App) -> Notice {
   // The pilot is told to press Enter exactly when that would catch something.
   claim (result is :press_enter) == (app.stage is :diving and lid_fills_a_jar(app))
 
+  // A squeeze is told of for 40 ticks, unless the prompt or the lid's news is showing.
+  spec is_recent = app.dive.squeezed_at is some(then) and then <= app.dive.ticks < then + 40
+  claim (result is :squeezed) == (is_recent and result is not :press_enter | :sealed(_) | :missed)
+  claim (result is :sealed(_) | :missed) == (app.dive.lid_wait > 0)
+
   if app.dive.lid_wait > 0 {
     return if app.last_snap is some(:caught(species)) { :sealed(species) } else { :missed }
   }

@@ -1,17 +1,5 @@
 # Notes
 
-## Open questions about the spec
-- **What is the water's "change"?** We compare the flow in an animal's cell with that cell's
-  average over about the last half second. So a strong, steady current frightens nothing.
-- **What if two animals are wholly inside when the lid shuts?** The jar keeps the deeper one, and
-  the other stays free. It's then inside the next jar, so it's usually an easy second catch.
-- **Does a miss use up a jar?** No, since that jar would hold none. The lid opens again.
-- **Should the lid be solid while it opens?** It isn't, so after a miss an animal can drift through
-  leaves that are drawn shut. A solid lid would need a rule for an animal that's half in.
-- **Should the battery keep real time on a slow terminal?** It doesn't. The whole game slows down
-  with the drawing, to about a fifth of its speed over a 1 Mbit/s link. The alternative is to skip
-  frames, which gives the pilot less chance to react.
-
 ## Rules that must always hold
 1. A catch counts only if the animal is wholly inside when the lid shuts, and then it always does.
 2. Each sealed jar holds exactly one animal, and no animal is lost or counted twice.
@@ -32,6 +20,11 @@
 
 ## Other rules
 - An animal's own cell is the 4 cm square that its center is in. Its body is a circle.
+- The water's change is how far the flow in a cell is from that cell's average over about the last
+  half second. So a strong, steady current frightens nothing.
+- If two animals are wholly inside when the lid shuts, the jar keeps the deeper one, and the other
+  stays where it is.
+- A miss costs no jar.
 - The glass is solid. The arm and the hull aren't, so animals pass beside them and each other.
 - Water runs through the glass, so the tide can hold an animal against a jar that's still.
 - The sea's edges turn animals back, but give 3 cm when the glass presses one against them. If it
@@ -40,8 +33,8 @@
 - After a squeeze, the line under the scene reads "Arm stopped: the jar is squeezing an animal. Back
   away." for two seconds of battery from the latest one, in place of the alarm gauge or the line
   about silt. That time runs on behind the prompt and the lid's news.
-- An end stop, the seabed and Space aren't squeezes. But the arm coasts for a moment after Space, and
-  a squeeze that cuts that short is reported like any other.
+- An end stop, the seabed and Space aren't squeezes. But the arm coasts for a moment after Space,
+  and a squeeze that cuts that short is reported like any other.
 - The alarm gauge is for the animal nearest the jar's mouth. It shows the change in its water as a
   share of its tolerance, rounded up to a twelfth, and calls it uneasy above a half.
 - A dart lasts a second, and heads away from the jar's base.
@@ -51,11 +44,12 @@
 - A steady tide circles each site. It never frightens anything.
 - The battery runs down with time alone. It waits during a pause, and while the terminal is too
   small. The dive also ends when the fifth jar has been stowed.
+- On a slow terminal the whole game slows, battery and all, and skips nothing.
 - A map covers the times when its animal was within 28 cm of the mouth, darting, or in water faster
   than any tide. It has arrows in the animal's own cell and the eight round it. A current helped if
   it ran the way from the animal to the jar's middle at the time, and spoiled the catch if it ran the
-  other way or caused a dart. Of the nine cells, those caused a dart whose own change exceeded the
-  species' tolerance in the tick when it began. Each cell shows a current that caused a dart, or
+  other way or caused a dart. A cell is blamed for a dart only if its own change exceeded the
+  species' tolerance in the tick when that began. Each cell shows a current that caused a dart, or
   else its fastest.
 - A map's key adds up how far its animal went with the water, toward the jar and away. Water that
   ran on while the glass, an edge or a dart held the animal back doesn't count.

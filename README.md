@@ -9,7 +9,8 @@ with luck and skill toward you.
     tmp/main --site 1    # the same tide and animals each time
 
 It needs a terminal of at least 80 by 24 that can show Braille characters, and grows to fill a
-larger one.
+larger one. It sends the terminal some hundreds of kilobytes a second. On a slow one, or over a slow
+link, the whole game slows down, battery and all, and skips nothing.
 
 ## Playing
 | Key | What it does |
@@ -31,6 +32,9 @@ and the line under the scene tells you to back away.
   species is worth, the smaller the change in the water that makes it dart.
 - **Rush** and everything bolts. It also raises silt, which hides the animals, and halves the points
   for one that's sealed in with it.
+
+A miss costs no jar, but the lid takes 1.5 seconds to open again. It isn't solid while it opens, so
+an animal can drift through it.
 
 The dive ends with the specimen list. Up and Down show each animal's map, where `→` is a current
 that helped, `⇒` is one that spoiled the catch, and `!` is a dart.

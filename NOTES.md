@@ -17,6 +17,9 @@
 11. A map never blames a dart on water whose change was within that animal's tolerance, and the
     record behind it always blames the animal's own cell.
 12. A catch's listed time, and what the battery showed as its lid shut, add up to 4:00.
+13. However you reach a frame of a replay, it shows the dive just as it was then.
+14. Every dart, miss, lost chance and catch has exactly one moment, and nothing else has any.
+15. Watching a replay never catches anything, or changes the list, the score or a map.
 
 ## Other rules
 - An animal's own cell is the 4 cm square that its center is in. Its body is a circle.
@@ -56,5 +59,32 @@
 - A specimen's map shows the jar where its lid shut. Any other shows it where it was when the animal
   was in its fastest water. Where marks share a character, `!` hides `@`, which hides `o`, which
   hides an arrow.
+- The water's streaks, and their line in the key, are hidden at first. W's choice holds for every
+  map until the program quits.
 - The list gives each catch's time from the start of the dive, rounded down to a second.
 - Nothing is saved between dives.
+
+## The replay
+- Frame N is the dive after N ticks and any keys pressed before the next. The last frame is the dive
+  as it ended, so its glass is never green. Pauses leave no trace.
+- It opens stopped at the selected animal's first moment, or at frame 0 if that has none. If two
+  moments share that frame, the line shows the first, and Down goes to the second.
+- Playing stops at the last frame, and waits while the terminal is too small. Left, Right, comma,
+  period, Up and Down all stop it, even when they have nowhere to go. Tab doesn't.
+- The line shows the followed animal's latest moment at or before the frame. One that Up or Down
+  chose stays until the frame or the animal changes. Of two in one frame, the dart comes first.
+- From a frame that's past the moment on the line, Up goes back to that moment.
+- Brackets mark the followed animal while it's free, even in silt. At the screen's edge, a bracket
+  moves in to stay in sight.
+- A dart's moment is at the tick in which it began. It names each joint that was driven in that tick
+  or the 39 before, at its fastest pace in them, and the lid if that shut 1 to 40 frames earlier.
+  Otherwise it was "in an eddy". Keys that were pressed in the dart's own frame came after it.
+- A joint is driven in a tick if its lever is set as the tick begins, even if an end stop, the seabed
+  or a squeeze then holds it. Coasting isn't driving.
+- A miss belongs to the free animal that needed the shortest move, ignoring the glass, to be wholly
+  inside. A tie goes to the one that's higher in the report's list. The move is rounded up to a tenth
+  of a centimeter, and is never 0.0. An Enter while the lid is opening isn't a miss.
+- A lost chance is at the first of an unbroken run of frames in which Enter would have caught that
+  animal, unless the run ends in its catch. The last frame is in no run. Of two animals that are
+  wholly inside, only the deeper has the chance.
+- A moment's time rounds down, and a catch's points are the list's.

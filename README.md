@@ -37,7 +37,8 @@ A miss costs no jar, but the lid takes 1.5 seconds to open again. It isn't solid
 an animal can drift through it.
 
 The dive ends with the specimen list. Up and Down show each animal's map, where `→` is a current
-that helped, `⇒` is one that spoiled the catch, and `!` is a dart.
+that helped, `⇒` is one that spoiled the catch, and `!` is a dart. W shows or hides streaks
+of the water at its fastest.
 
 ## What's proved
 - **The catch.** While the dive is on and the lid is open, shutting it catches an animal exactly when

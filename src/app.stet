@@ -11,11 +11,15 @@ pub data App {
   last_snap: Snap? = none,
   // The row of the report that's selected.
   selected: Size = 0,
+  // Whether the maps show the water's streaks. This outlasts a dive.
+  shows_streaks: Bool = false,
 }
 
 pub fn App.new(site: u32) -> App { App { site, dive: Dive.new(site) } }
 
-pub fn App.dive_at(edit self, site: u32) { self = App { ..App.new(site), stage: :diving } }
+pub fn App.dive_at(edit self, site: u32) {
+  self = App { ..App.new(site), stage: :diving, shows_streaks: @shows_streaks }
+}
 
 pub fn App.tick(edit self) {
   @dive.tick()

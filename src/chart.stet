@@ -22,7 +22,7 @@ const margin = 8.0
 // In dots to a centimeter. Any closer, and the arrows are too far apart to read as a current.
 const closest_zoom = 1.5
 
-pub fn draw(edit frame: Frame, entry: Entry) {
+pub fn draw(edit frame: Frame, entry: Entry, shows_streaks: Bool) {
   animal = entry.animal()
   peak = animal.track.peak else {
     frame.put(1, 1, "The jar's mouth never came near this one.", tui.Style { dim: true })
@@ -31,7 +31,7 @@ pub fn draw(edit frame: Frame, entry: Entry) {
 
   at = if entry is :sealed(specimen) { specimen.jar } else { peak.jar }
   var view = framing(frame, animal.track.trail + at.corners())
-  draw_eddies(edit view, peak)
+  if shows_streaks { draw_eddies(edit view, peak) }
   view.recede()
   view.path(at.corners(), glass)
   ink = sprite.ink_of(animal.species)

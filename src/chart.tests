@@ -12,9 +12,9 @@ data Glyph { symbol: Char, color: tui.Color }
 // centimeter.
 data Sheet { glyphs: Map<Spot, Glyph>, size: Vec, middle: Vec, scale: F64 }
 
-fn Sheet.of(entry: Entry, shown_jar: Jar, columns: Int, rows: Int) -> Sheet {
+fn Sheet.of(entry: Entry, shown_jar: Jar, columns: Int, rows: Int, shows_streaks: Bool) -> Sheet {
   var frame = Frame.new((columns, rows)), glyphs = Map<Spot, Glyph>()
-  draw(edit frame, entry)
+  draw(edit frame, entry, shows_streaks)
   for row, runs in frame.runs() {
     line = runs.flat_map(run => run.text.char_list()
       .map(symbol => Glyph { symbol, color: run.style.color }))
@@ -99,13 +99,13 @@ fn Sheet.expect_lines(self, lines: [(Vec, Vec)], ink: Tint) {
   }
 }
 
-fn expect_true_map(entry: Entry, peak: Peak, columns: Int, rows: Int) {
+fn expect_true_map(entry: Entry, peak: Peak, columns: Int, rows: Int, shows_streaks: Bool) {
   shown_jar = match entry {
     :sealed(specimen) => specimen.jar
     :free(_) => peak.jar
   }
 
-  sheet = Sheet.of(entry, shown_jar, columns, rows)
+  sheet = Sheet.of(entry, shown_jar, columns, rows, shows_streaks)
   expect sheet.glyphs.filter((_, glyph) => not is_dots(glyph)) == sheet.due_marks(entry)
 
   trail = Set.of(entry.animal().track.trail.map(point => sheet.spot(point)))
@@ -115,6 +115,11 @@ fn expect_true_map(entry: Entry, peak: Peak, columns: Int, rows: Int) {
   corners = shown_jar.corners()
   expect corners.all(corner => sheet.glyphs.has(sheet.spot(corner)))
   sheet.expect_lines([0, 1, 2].map(wall => (corners[wall], corners[wall + 1])), glass)
+
+  if not shows_streaks {
+    expect sheet.dots_in(eddy_ink).is_empty()
+    return
+  }
 
   var streaks = List<(Vec, Vec)>()
   for (cell, velocity) in peak.velocities {
@@ -136,10 +141,12 @@ test "a map shows its track's darts, currents, trail, jar and eddies, and nothin
 
       // On the smallest, several cells share a character, as they do when a trail crosses the sea.
       for (columns, rows) in [(24, 8), (47, 20), (130, 51)] {
-        expect_true_map(entry, peak, columns, rows)
+        for shows_streaks in [false, true] {
+          expect_true_map(entry, peak, columns, rows, shows_streaks)
+        }
       }
 
-      for _, glyph in Sheet.of(entry, peak.jar, 47, 20).glyphs { symbols.add(glyph.symbol) }
+      for _, glyph in Sheet.of(entry, peak.jar, 47, 20, true).glyphs { symbols.add(glyph.symbol) }
       if entry is :sealed(specimen) and (specimen.jar.base - peak.jar.base).length() > 4.0 {
         moved_jars += 1
       }
@@ -161,7 +168,7 @@ test "on every side of the jar, a map is blank only out of the mouth's range, an
   dive.tick()
   for row, entry in report.entries(dive) {
     var frame = Frame.new((47, 20))
-    draw(edit frame, entry)
+    draw(edit frame, entry, shows_streaks: true)
     if distances[row] <= 28.0 {
       expect frame.text().contains("@")
     } else {

@@ -96,31 +96,38 @@ fn debriefing(edit app: App) {
           ui.list("specimens", entries.size, app.selected, row => ui.label(entries[row].line(row)))
       })
 
-      ui.panel("Key", height: :fill, () => chart_key(entries[app.selected].animal()))
+      ui.panel(
+        "Key",
+        height: :fill,
+        () => chart_key(entries[app.selected].animal(), app.shows_streaks),
+      )
     })
 
     chosen = entries[app.selected]
     ui.panel(
       "Currents round the {chosen.animal().species.title.lower_ascii()}",
       width: :fill,
-      () => { ui.canvas((edit frame) => chart.draw(edit frame, chosen)) },
+      () => {
+        ui.canvas((edit frame) => chart.draw(edit frame, chosen, app.shows_streaks))
+      },
     )
   })
 
-  hint("Up and Down choose    R dives here again    N tries the next site    Q quits")
+  hint("↑ ↓ choose   W streaks   R dive here again   N next site   Q quit")
+  if is_typed('W') { app.shows_streaks = not app.shows_streaks }
   if is_typed('R') { app.dive_at(app.site) }
   if is_typed('N') { app.dive_at(app.site +% 1) }
   if is_typed('Q') { ui.quit() }
 }
 
-fn chart_key(animal: Creature) {
+fn chart_key(animal: Creature, shows_streaks: Bool) {
   key_line("→", chart.helped_ink, "helped: {animal.track.toward.to_fixed(0)} cm toward jar")
   key_line("⇒", chart.spoiled_ink, "spoiled: {animal.track.away.to_fixed(0)} cm away")
   key_line("!", chart.dart_ink, "darted {animal.darts.with_noun("time", "times")}")
   ui.label("")
   key_line("o", sprite.ink_of(animal.species), "start of its track")
   key_line("@", sprite.ink_of(animal.species), "end of its track")
-  key_line("⠔", chart.eddy_ink, "the water at its fastest")
+  if shows_streaks { key_line("⠔", chart.eddy_ink, "the water at its fastest") }
 }
 
 fn key_line(symbol: Str, ink: Tint, meaning: Str) {

@@ -118,7 +118,7 @@ test "the briefing names each species and costs no battery" {
 test "no keys or terminal size can break a screen" (keys: List<u8>, wider: u8, taller: u8) {
   var game = Game { app: App.new(1) }
   game.session.resize((78 + Int(wider % 64), 22 + Int(taller % 32)))
-  choices = ["a", "s", "d", "f", "j", "k", " ", "\r", "p", "e", "r", "n", "\x1b[B", "\x1b[F"]
+  choices = ["a", "s", "d", "f", "j", "k", " ", "\r", "p", "e", "r", "n", "w", "\x1b[B", "\x1b[F"]
   for key in keys.first_items(12) {
     expect not game.press(choices[key % choices.size]).is_blank()
     game.session.advance(tick)
@@ -203,7 +203,9 @@ test "each row of the list brings up that animal's own key and map" {
   set_time_limit(120s)
   var game = Game {}
   autopilot.fly(edit game.app.dive, 1)
-  var screen = game.wait(tick)
+  _ = game.wait(tick)
+  shows_streaks = each(false, true)
+  var screen = game.press(if shows_streaks { "w" } else { "" })
   for row, entry in report.entries(game.app.dive) {
     animal = entry.animal()
     expect screen.lines()[2 + row].contains(entry.line(row))
@@ -213,7 +215,7 @@ test "each row of the list brings up that animal's own key and map" {
     expect screen.contains("! darted {animal.track.darts.size} time")
 
     var map = Frame.new((47, 20))
-    chart.draw(edit map, entry)
+    chart.draw(edit map, entry, shows_streaks)
     for index, drawn in map.text().lines() { expect screen.lines()[2 + index].contains("│{drawn}") }
     screen = game.press("\x1b[B")
   }
@@ -332,12 +334,7 @@ test "the lid takes a second and a half to open, and Enter does nothing until th
 }
 
 // Counts the characters that are in the guide's color.
-fn Game.guide_size(edit self) -> Int {
-  @frame()
-    .runs()
-    .flat_map(runs => runs.filter(run => run.style.color == tui.Color.rgb(84, 150, 150)))
-    .sum(run => run.text.char_count())
-}
+fn Game.guide_size(edit self) -> Int { @count_in(picture.tint(84.0, 150.0, 150.0)) }
 
 test "a tap brings up the guide before the arm has moved, and Space takes it away" {
   var game = Game {}
@@ -350,4 +347,63 @@ test "a tap brings up the guide before the arm has moved, and Space takes it awa
   _ = game.press("s")
   expect game.guide_size() == 4
   expect game.press(" ") == before and game.app.dive.ticks == 0
+}
+
+const down = "\x1b[B"
+
+// Keys, each with the number of ticks after which it's typed.
+type Script = List<(Size, Text)>
+
+// At site 1, this brings the jar round the glass squid, which is wholly inside from tick 281.
+const approach: Script = [(0, "sd"), (140, "f"), (190, "d")]
+
+fn Game.run_to(edit self, ticks: Size) {
+  while @app.dive.ticks < ticks { @app.tick() }
+}
+
+// Plays the dive that has begun, and ends it after `end` ticks.
+fn Game.play(edit self, script: Script, end: Size) {
+  for (ticks, keys) in script {
+    @run_to(ticks)
+    _ = @press(keys)
+  }
+
+  @run_to(end)
+  expect @press("pe").contains("You surfaced early.")
+}
+
+fn played(script: Script, end: Size) -> Game {
+  var game = Game {}
+  game.play(script, end)
+  game
+}
+
+// Counts the characters that are in this ink.
+fn Game.count_in(edit self, ink: Tint) -> Int {
+  @frame()
+    .runs()
+    .flat_map(runs => runs.filter(run => run.style.color == picture.color_of(ink)))
+    .sum(run => run.text.char_count())
+}
+
+fn Game.has_streaks(edit self) -> Bool {
+  has_key_line = @screen().contains("⠔ the water at its fastest")
+  expect if has_key_line { @count_in(chart.eddy_ink) > 20 } else { @count_in(chart.eddy_ink) == 0 }
+  has_key_line
+}
+
+test "the streaks are hidden until W shows them, for every map and later dives too" {
+  var game = played(approach + [(290, "\r")], 300)
+  plain = game.screen()
+  expect plain.contains("Currents round the glass squid") and plain.contains("W streaks")
+  expect plain.count("@") == 2 and plain.contains("⇒") and not game.has_streaks()
+  expect game.press("w") != plain and game.has_streaks()
+  expect game.press("W") == plain
+
+  expect game.press("w" + down.repeat(3)).contains("round the sea angel") and game.has_streaks()
+  _ = game.press("r")
+  game.play([(0, "sss")], 40)
+  expect game.press(down.repeat(3)).contains("round the sea angel") and game.has_streaks()
+  _ = game.press("w")
+  expect not game.has_streaks()
 }

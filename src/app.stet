@@ -1,11 +1,14 @@
 // The state of the interface. This module knows nothing about the terminal.
 import ./dive { Dive, Snap }
+import ./recording { Recording }
 
 pub type Stage = briefing | diving | paused | report
 
 pub data App {
   site: u32,
   dive: Dive,
+  // Every frame of the dive before the one that it's at.
+  recording: Recording = Recording.new(),
   stage: Stage = :briefing,
   // What the lid did when it last shut.
   last_snap: Snap? = none,
@@ -22,6 +25,7 @@ pub fn App.dive_at(edit self, site: u32) {
 }
 
 pub fn App.tick(edit self) {
+  if @dive.ending() is none { @recording.add(@dive) }
   @dive.tick()
   if @dive.ending() is not none { @stage = :report }
 }

@@ -1,0 +1,56 @@
+// Plays dives for tests, and keeps every frame whole, as the game can't afford to.
+import random { Rng }
+import ./app { App }
+import ./arm { Joint, Turn }
+import ./creature { Species }
+import ./dive { Dive, add_animal }
+import ./sea { vec }
+
+// `app` is the game at its report.
+pub data Witnessed { app: App, frames: List<Dive> }
+
+// More animals start in and around the jar, so that random keys often catch and nearly catch them.
+fn crowded(edit rng: Rng) -> App {
+  site = u32(rng.below(9999))
+  var app = App { ..App.new(site), stage: :diving }
+  for x in [7.0, 12.0, 15.0, 22.0, 30.0] {
+    add_animal(edit app.dive, Species.all[rng.below(5)], vec(x, 4.0 * rng.float() - 2.0))
+  }
+
+  app
+}
+
+// Plays random keys, often several to a frame, and surfaces after `ticks` unless the jars fill.
+pub fn random_dive(seed: Int, ticks: Size) -> Witnessed {
+  var rng = random.new(seed), frames = List<Dive>()
+  var app = crowded(edit rng)
+  haste = 0.02 + 0.2 * rng.float()
+  while app.stage is :diving {
+    while rng.chance(haste) {
+      app.dive.arm.push_lever(Joint.all[rng.below(3)], Turn.all[rng.below(2)])
+    }
+
+    if rng.chance(0.03) { app.dive.arm.stop() }
+    if rng.chance(0.03) { app.shut_lid() }
+    if app.dive.ticks == ticks {
+      app.surface()
+    } else {
+      frames.push(app.dive)
+      app.tick()
+    }
+  }
+
+  frames.push(app.dive)
+  Witnessed { app, frames }
+}
+
+// Compares all but the snow's generator, which has no `==`.
+pub fn is_same(a: Dive, b: Dive) -> Bool {
+  (a.ticks, a.arm, a.lid_wait, a.squeezed_at, a.ending())
+      == (b.ticks, b.arm, b.lid_wait, b.squeezed_at, b.ending())
+    and a.water == b.water
+    and a.silt == b.silt
+    and a.snow.specks == b.snow.specks
+    and a.free == b.free
+    and a.specimens == b.specimens
+}

@@ -1,0 +1,50 @@
+// The record of a dive, from which any frame can be had again. Frame N is the dive after N ticks
+// and any keys pressed before the next.
+//
+// Every frame whole would take a gigabyte. But the sea does the same again if the pilot does, so
+// most frames need only a note of what the keys did.
+import ./arm { Arm }
+import ./dive { Dive, lid_ticks }
+
+// No frame is more than this many ticks on from one that's kept whole.
+const checkpoint_ticks = 100
+
+// `arm` has the levers as the frame's keys left them.
+pub data Note { arm: Arm, has_shut_lid: Bool }
+
+fn Note.of(dive: Dive) -> Note {
+  Note { arm: dive.arm, has_shut_lid: dive.lid_wait == lid_ticks }
+}
+
+// The interface copies its state for every key and tick, so what's recorded is frozen, and shared.
+pub type Recording {
+  pub readonly notes: List<Frozen<Note>> = [],
+  checkpoints: List<Frozen<Dive>> = [],
+}
+
+pub fn Recording.new() -> Recording { Recording {} }
+
+// Adds the next frame, once it can have no more keys: just before a tick, or when the dive is over.
+pub fn Recording.add(edit self, dive: Dive) {
+  require dive.ticks == @notes.size
+
+  @notes.push(Frozen.of(Note.of(dive)))
+
+  // No note says that the pilot surfaced, so the last frame is kept whole too.
+  if dive.ticks % checkpoint_ticks == 0 or dive.ending() is not none {
+    @checkpoints.push(Frozen.of(dive))
+  }
+}
+
+// Turns `shown`, which is any frame of this recording, into the one that's asked for.
+pub fn Recording.seek(self, edit shown: Dive, frame: Size) {
+  require frame < @notes.size
+
+  start = @checkpoints.last_where(kept => kept.ticks <= frame) else panic("frame 0 is kept whole")
+  if not (start.ticks <= shown.ticks <= frame) { shown = start.value }
+  for next in shown.ticks + 1..=frame {
+    shown.tick()
+    shown.arm = @notes[next].arm
+    if @notes[next].has_shut_lid { _ = shown.shut_lid() }
+  }
+}

@@ -1,8 +1,9 @@
 // The state of the interface. This module knows nothing about the terminal.
 import ./dive { Dive, Snap }
 import ./recording { Recording }
+import ./replay { Replay }
 
-pub type Stage = briefing | diving | paused | report
+pub type Stage = briefing | diving | paused | report | replaying(Replay)
 
 pub data App {
   site: u32,
@@ -39,3 +40,7 @@ pub fn App.surface(edit self) {
   @dive.surface()
   @stage = :report
 }
+
+pub fn App.open_replay(edit self) { @stage = :replaying(Replay.new(@recording, @dive)) }
+
+pub fn App.close_replay(edit self) { @stage = :report }

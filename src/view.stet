@@ -10,6 +10,7 @@ import ./creature { Creature }
 import ./gauges
 import ./notice
 import ./picture { Tint }
+import ./replay { Replay }
 import ./report
 import ./scene
 import ./sea
@@ -28,6 +29,7 @@ pub fn show(edit app: App) {
       :diving => diving(edit app)
       :paused => paused(edit app)
       :report => debriefing(edit app)
+      :replaying(_) => replaying(edit app)
     }
   })
 }
@@ -113,11 +115,33 @@ fn debriefing(edit app: App) {
     )
   })
 
-  hint("↑ ↓ choose   W streaks   R dive here again   N next site   Q quit")
+  hint("↑ ↓ choose   V replay   W streaks   R dive here again   N next site   Q quit")
+  if is_typed('V') { app.open_replay() }
   if is_typed('W') { app.shows_streaks = not app.shows_streaks }
   if is_typed('R') { app.dive_at(app.site) }
   if is_typed('N') { app.dive_at(app.site +% 1) }
   if is_typed('Q') { ui.quit() }
+}
+
+fn replaying(edit app: App) {
+  if edit app.stage is :replaying(watched) { watch(edit watched) }
+  if is_typed('V') or is_typed('Q') or ui.is_pressed(:escape) { app.close_replay() }
+}
+
+fn watch(edit watched: Replay) {
+  line((edit frame) => gauges.draw_supplies(edit frame, watched.shown))
+  ui.canvas((edit frame) => scene.draw(edit frame, watched.shown))
+  ui.label("")
+  line((edit frame) => gauges.draw_levers(edit frame, watched.shown.arm))
+  space = if watched.is_playing { "stop" } else { "play" }
+  hint("Replay:  Space {space}  ← → 1 s  , . frame  V/Q/Esc back")
+
+  if watched.is_playing and ui.every("play", tick) { watched.tick() }
+  if is_typed(' ') { watched.play_or_stop() }
+  if ui.is_pressed(:left) { watched.step(-sea.ticks_per_second) }
+  if ui.is_pressed(:right) { watched.step(sea.ticks_per_second) }
+  if is_typed(',') { watched.step(-1) }
+  if is_typed('.') { watched.step(1) }
 }
 
 fn chart_key(animal: Creature, shows_streaks: Bool) {

@@ -350,6 +350,9 @@ test "a tap brings up the guide before the arm has moved, and Space takes it awa
 }
 
 const down = "\x1b[B"
+const right = "\x1b[C"
+const left = "\x1b[D"
+const escape = "\x1b"
 
 // Keys, each with the number of ticks after which it's typed.
 type Script = List<(Size, Text)>
@@ -406,4 +409,72 @@ test "the streaks are hidden until W shows them, for every map and later dives t
   expect game.press(down.repeat(3)).contains("round the sea angel") and game.has_streaks()
   _ = game.press("w")
   expect not game.has_streaks()
+}
+
+// Returns the frame that the replay is at after these keys.
+fn Game.frame_after(edit self, keys: Str) -> Size {
+  _ = @press(keys)
+  :replaying(watched) = @app.stage else panic("the replay isn't open")
+  watched.frame()
+}
+
+// Returns the frame that the replay is at after this long.
+fn Game.frame_in(edit self, time: Duration) -> Size {
+  _ = @wait(time)
+  @frame_after("")
+}
+
+test "a replay steps by a frame or by twenty, and never past either end" {
+  var game = played([(20, "sss")], 23)
+  expect game.screen().lines()[23].contains("V replay   W streaks")
+  expect game.frame_after("v") == 0 and game.screen().lines()[23].starts_with(" Replay:")
+  for (key, frame) in [(",", 0), (".", 1), (right, 21), (right, 23), (".", 23), (",", 22)] {
+    expect game.frame_after(key) == frame
+  }
+
+  expect game.frame_after(left) == 2 and game.frame_after(left) == 0
+  expect game.frame_after(right) == 20 and game.screen().contains("shoulder A ---|>>> S rush")
+  expect game.press(",").contains("shoulder A ---|--- S still")
+}
+
+test "Space plays at the dive's own speed, or stops, and playing stops at the last frame" {
+  var game = played([], 50)
+  expect game.frame_after("v") == 0 and game.frame_in(1s) == 0
+  expect game.press(" ").contains("Space stop") and game.frame_in(1s) == 20
+  expect game.press(" ").contains("Space play") and game.frame_in(1s) == 20
+  _ = game.press(" ")
+  expect game.frame_in(2s) == 50 and game.screen().contains("Space play")
+  expect game.press(" ").contains("Space play") and game.frame_in(1s) == 50
+}
+
+test "a key that moves stops the playing" {
+  var game = played([], 60)
+  _ = game.press("v ")
+  expect game.frame_in(1500ms) == 30
+  (key, frame) = each((left, 10), (right, 50), (",", 29), (".", 31))
+  expect game.frame_after(key) == frame and game.frame_in(250ms) == frame
+}
+
+test "playing waits while the terminal is too small" {
+  var game = played([], 60)
+  _ = game.press("v ")
+  expect game.frame_in(500ms) == 10
+  game.session.resize(each((79, 24), (80, 23)))
+  expect game.wait(2s).contains("Please make")
+  game.session.resize((80, 24))
+  expect game.frame_after("") == 10 and game.frame_in(500ms) == 20
+}
+
+test "no key in a replay works the arm or the lid, and the report comes back as it was" {
+  var game = played(approach + [(290, "\r")], 300)
+  before = game.frame().runs()
+  expect game.frame_after("v" + right.repeat(15) + ",".repeat(11)) == 289
+  inside = game.frame().runs()
+  for key in "\rasdfjkpernw".chars {
+    _ = game.press("{key}")
+    expect game.frame().runs() == inside
+  }
+
+  _ = game.press(each("v", "Q", escape))
+  expect game.frame().runs() == before and not game.session.has_quit()
 }

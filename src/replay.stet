@@ -1,0 +1,39 @@
+// Watching a dive that's over. A replay has its own copy of everything, so it can't change the
+// report.
+import ./dive { Dive }
+import ./recording { Recording }
+
+// `shown` is the frame that's on the screen.
+pub type Replay {
+  recording: Recording,
+  pub readonly shown: Dive,
+  pub readonly is_playing: Bool = false,
+}
+
+// `earlier` has every frame before the one that the dive ended in.
+pub fn Replay.new(earlier: Recording, ended: Dive) -> Replay {
+  var opened = Replay { recording: earlier, shown: ended }
+  opened.recording.add(ended)
+  opened.go_to(0)
+  opened
+}
+
+pub fn Replay.frame(self) -> Size { @shown.ticks }
+
+fn Replay.last_frame(self) -> Size { @recording.notes.size - 1 }
+
+fn Replay.go_to(edit self, frame: Size) { @recording.seek(edit @shown, frame) }
+
+pub fn Replay.play_or_stop(edit self) { @is_playing = not @is_playing and @frame() < @last_frame() }
+
+// Plays one frame.
+pub fn Replay.tick(edit self) {
+  @step(1)
+  @is_playing = @frame() < @last_frame()
+}
+
+// Stops, and moves this many frames forward or back, as far as either end.
+pub fn Replay.step(edit self, frames: Int) {
+  @is_playing = false
+  @go_to((@frame() + frames).clamp(0, @last_frame()))
+}

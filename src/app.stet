@@ -41,6 +41,11 @@ pub fn App.surface(edit self) {
   @stage = :report
 }
 
-pub fn App.open_replay(edit self) { @stage = :replaying(Replay.new(@recording, @dive)) }
+pub fn App.open_replay(edit self) {
+  @stage = :replaying(Replay.new(@recording, @dive, @selected))
+}
 
-pub fn App.close_replay(edit self) { @stage = :report }
+pub fn App.close_replay(edit self) {
+  if @stage is :replaying(watched) { @selected = watched.row }
+  @stage = :report
+}

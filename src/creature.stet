@@ -20,7 +20,11 @@ const dart_ticks = 20
 type DartTicks = Int where 1 <= it <= dart_ticks
 pub type Motion = drifting | darting(direction: Vec, ticks_left: DartTicks)
 
+// Tells the animals of one dive apart, since a catch changes their order.
+pub type Id = Size
+
 pub data Creature {
+  id: Id = 0,
   species: Species,
   position: Vec,
   motion: Motion = :drifting,

@@ -86,7 +86,7 @@ fn scatter(edit rng: Rng, start: Jar) -> List<Creature> {
     var position = arm.shoulder_mount + outward * (38.0 + 17.0 * rng.float())
     while (position - start.middle()).length() < jar.depth { position += outward }
     if not barriers.has_room(species, position) { panic("the fan lies within the sea") }
-    animals.push(Creature { species, position })
+    animals.push(Creature { id: index, species, position })
   }
 
   animals

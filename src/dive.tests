@@ -66,7 +66,8 @@ fn Dive.in_jar_frame(self) -> List<Vec> {
 
 // Adds an animal at a point in the jar's frame.
 fn Dive.place(edit self, species: Species, local: Vec) {
-  @free.push(Creature { species, position: @arm.pose().jar.to_sea(local) })
+  id = @free.size + @specimens.size
+  @free.push(Creature { id, species, position: @arm.pose().jar.to_sea(local) })
 }
 
 fn is_within_glass(local: Vec) -> Bool { 0.0 < local.x < 19.0 and local.y.abs() < 8.5 }

@@ -58,6 +58,15 @@ pub fn Picture.mark(edit self, point: Vec, symbol: Char, ink: Tint) {
   @cells[index] = Cell { symbol, ink }
 }
 
+// Puts a bracket in the character on each side of a circle. One that would be out of the picture
+// goes at its edge instead.
+pub fn Picture.bracket(edit self, center: Vec, radius: F64, ink: Tint) {
+  character = 2.0 / @scale
+  (first, last) = (@middle_of(0).x, @middle_of(@columns - 1).x)
+  @mark(vec(max(center.x - radius - character, first), center.y), '[', ink)
+  @mark(vec(min(center.x + radius + character, last), center.y), ']', ink)
+}
+
 pub fn Picture.line(edit self, from: Vec, to: Vec, ink: Tint) {
   steps = ((to - from).max_abs_component() * @scale).ceil().to_int_clamped(low: 1)
   for step in 0..=steps { @dot(from.mix(to, F64(step) / F64(steps)), ink) }

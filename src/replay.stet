@@ -1,24 +1,37 @@
 // Watching a dive that's over. A replay has its own copy of everything, so it can't change the
 // report.
+import ./creature { Creature }
 import ./dive { Dive }
 import ./recording { Recording }
+import ./report { Entry }
 
-// `shown` is the frame that's on the screen.
+// `shown` is the frame that's on the screen, and `row` is the followed animal's in the list.
 pub type Replay {
   recording: Recording,
+  listed: Frozen<List<Entry>>,
   pub readonly shown: Dive,
+  pub readonly row: Size,
   pub readonly is_playing: Bool = false,
 }
 
 // `earlier` has every frame before the one that the dive ended in.
-pub fn Replay.new(earlier: Recording, ended: Dive) -> Replay {
-  var opened = Replay { recording: earlier, shown: ended }
+pub fn Replay.new(earlier: Recording, ended: Dive, row: Size) -> Replay {
+  var opened = Replay {
+    recording: earlier,
+    listed: Frozen.of(report.entries(ended)),
+    shown: ended,
+    row,
+  }
+
   opened.recording.add(ended)
   opened.go_to(0)
   opened
 }
 
 pub fn Replay.frame(self) -> Size { @shown.ticks }
+
+// Returns the followed animal as the list has it, at the end of the dive.
+pub fn Replay.followed(self) -> read Creature { @listed.value[@row].animal() }
 
 fn Replay.last_frame(self) -> Size { @recording.notes.size - 1 }
 
@@ -37,3 +50,5 @@ pub fn Replay.step(edit self, frames: Int) {
   @is_playing = false
   @go_to((@frame() + frames).clamp(0, @last_frame()))
 }
+
+pub fn Replay.follow_next(edit self) { @row = (@row + 1) % @listed.value.size }

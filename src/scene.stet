@@ -1,7 +1,7 @@
 // The view from the dive's camera.
 import extra/tui { Frame }
 import ./arm { Arm, Pose }
-import ./creature { Creature }
+import ./creature { Creature, Id }
 import ./dive { Dive, lid_ticks }
 import ./field
 import ./jar { Jar }
@@ -23,11 +23,13 @@ const steel = tint(244.0, 190.0, 70.0)
 const glass = tint(205.0, 235.0, 245.0)
 const ready_glass = tint(110.0, 255.0, 120.0)
 const guide = tint(84.0, 150.0, 150.0)
+const brackets = tint(255.0, 255.0, 255.0)
 
 // The guide shows this many seconds of where the levers will take the jar's mouth.
 const guide_seconds = 4
 
-pub fn draw(edit frame: Frame, dive: Dive) {
+// `followed` is the animal that a replay marks.
+pub fn draw(edit frame: Frame, dive: Dive, followed: Id? = none) {
   var view =
     Picture.new(frame.columns, frame.rows, vec(0.0, -seabed_depth), vec(sea.width, sea.height))
   draw_snow(edit view, dive)
@@ -44,6 +46,10 @@ pub fn draw(edit frame: Frame, dive: Dive) {
   draw_arm(edit view, dive.arm.pose())
   draw_open_jar(edit view, dive)
   draw_stowing(edit view, dive)
+  if dive.free.first_where(animal => animal.id == followed) is some(marked) {
+    view.bracket(marked.position, marked.species.radius, brackets)
+  }
+
   view.paint(edit frame, point => backdrop(point).mix(cloud, murk_at(dive, point)))
 }
 

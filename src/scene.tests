@@ -90,3 +90,36 @@ test "the guide dots the path that the mouth will take in the next four seconds"
   dive.arm.stop()
   expect scene_of(dive).runs() == before
 }
+
+// Returns the middle of the one character that's this symbol.
+fn place_of(symbol: Char, frame: Frame) -> Vec {
+  expect frame.text().count("{symbol}") == 1
+  for row, line in frame.text().lines() {
+    if line.char_list().find(symbol) is some(column) {
+      across = vec(F64(column) + 0.5, F64(row) + 0.5) / vec(F64(frame.columns), F64(frame.rows))
+      return vec(160.0 * across.x, 76.0 - 80.0 * across.y)
+    }
+  }
+
+  panic("it's on some line")
+}
+
+test "brackets hug the followed animal and no other, even in silt" {
+  var dive = Dive.new(1), frame = Frame.new((160, 40))
+  if each(false, true) { fill_with_silt(edit dive) }
+  expect not scene_of(dive).text().contains("[")
+  animal = dive.free[each(0..7)]
+  draw(edit frame, dive, animal.id)
+  reach = vec(animal.species.radius + 1.0, 0.0)
+  expect (place_of('[', frame) - (animal.position - reach)).length() < 1.2
+  expect (place_of(']', frame) - (animal.position + reach)).length() < 1.2
+}
+
+test "both brackets show for an animal that's pressed into a corner of the sea" {
+  var dive = empty_sea(), frame = Frame.new((80, 20))
+  position = vec(each(1.5, 158.5), each(1.5, 74.5))
+  add_animal(edit dive, :salp, dive.arm.pose().jar.to_local(position))
+  draw(edit frame, dive, dive.free[0].id)
+  (opening, closing) = (place_of('[', frame), place_of(']', frame))
+  expect position.x - 8.0 < opening.x < position.x < closing.x < position.x + 8.0
+}

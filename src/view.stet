@@ -130,11 +130,11 @@ fn replaying(edit app: App) {
 
 fn watch(edit watched: Replay) {
   line((edit frame) => gauges.draw_supplies(edit frame, watched.shown))
-  ui.canvas((edit frame) => scene.draw(edit frame, watched.shown))
+  ui.canvas((edit frame) => scene.draw(edit frame, watched.shown, watched.followed().id))
   ui.label("")
   line((edit frame) => gauges.draw_levers(edit frame, watched.shown.arm))
   space = if watched.is_playing { "stop" } else { "play" }
-  hint("Replay:  Space {space}  ← → 1 s  , . frame  V/Q/Esc back")
+  hint("Replay:  Space {space}  ← → 1 s  , . frame  Tab animal  V/Q/Esc back")
 
   if watched.is_playing and ui.every("play", tick) { watched.tick() }
   if is_typed(' ') { watched.play_or_stop() }
@@ -142,6 +142,7 @@ fn watch(edit watched: Replay) {
   if ui.is_pressed(:right) { watched.step(sea.ticks_per_second) }
   if is_typed(',') { watched.step(-1) }
   if is_typed('.') { watched.step(1) }
+  if ui.is_pressed(:tab) { watched.follow_next() }
 }
 
 fn chart_key(animal: Creature, shows_streaks: Bool) {

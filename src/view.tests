@@ -478,3 +478,43 @@ test "no key in a replay works the arm or the lid, and the report comes back as 
   _ = game.press(each("v", "Q", escape))
   expect game.frame().runs() == before and not game.session.has_quit()
 }
+
+// Returns the scene's row and column that have the opening bracket.
+fn Game.bracket(edit self) -> (Int, Int)? {
+  for row, line in @screen().lines()[1..21] {
+    if line.char_list().find('[') is some(column) { return (row, column) }
+  }
+
+  none
+}
+
+test "Tab follows each animal of the list in turn, and the report then selects that one" {
+  var game = played(approach + [(290, "\r")], 300)
+  expect game.frame_after("v" + right.repeat(15) + left) == 280
+  :replaying(watched) = copy game.app.stage else panic("the replay is open")
+  listed = report.entries(game.app.dive)
+  for row in [0, 1, 2, 3, 4, 5, 6, 0, 1] {
+    // No two of a species are near each other, and none has far to drift before the end.
+    last_seen = listed[row].animal()
+    animal = watched.shown.free
+        .filter(other => other.species == last_seen.species)
+        .min_by(other => (other.position - last_seen.position).length())
+      else panic("it was free then")
+    (line, column) = game.bracket() else panic("a free animal has brackets")
+    expect (76.0 - animal.position.y - 4.0 * F64(line) - 2.0).abs() <= 2.0
+    expect (animal.position.x - animal.species.radius - 2.0 * F64(column) - 3.0).abs() <= 1.0
+    expect game.frame_after("\t") == 280
+  }
+
+  expect game.press("v").contains("Currents round the moon jelly") and game.app.selected == 2
+  expect game.press(down).contains("Currents round the sea angel")
+}
+
+test "a specimen has brackets only until it's sealed, and Tab doesn't stop the playing" {
+  var game = played(approach + [(290, "\r")], 300)
+  expect game.frame_after("v" + right.repeat(15) + ",".repeat(11)) == 289
+  expect game.bracket() is not none
+  expect game.frame_after(".") == 290 and game.bracket() is none
+  expect game.frame_after(" \t") == 290 and game.bracket() is not none
+  expect game.frame_in(250ms) == 295
+}

@@ -25,6 +25,9 @@ pub const top_notch = 3
 // A notch of a lever. Anticlockwise is positive.
 pub type Lever = Int where -top_notch <= it <= top_notch
 
+// How fast a lever drives its joint, whichever way.
+pub type Pace = Int where 0 <= it <= top_notch
+
 // A motor makes up this share of the gap to its lever's speed in each tick.
 const motor_response = 0.3
 

@@ -40,6 +40,11 @@ pub fn Creature.alarm(self, flow: Flow) -> F64 {
   flow.change / @species.tolerance
 }
 
+// Says whether a dart began in the animal's latest tick.
+pub fn Creature.has_just_darted(self) -> Bool {
+  @motion is :darting(_, left) and left == dart_ticks
+}
+
 // Moves the animal on by one tick. `flow` is the water in its own cell, and it darts away from
 // `threat`.
 pub fn Creature.tick(edit self, flow: Flow, threat: Vec) {

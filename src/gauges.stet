@@ -1,7 +1,9 @@
 // The instruments above and below the scene.
 import extra/tui { Frame, Style }
 import ./arm { Arm, Joint, Lever }
+import ./creature { Species }
 import ./dive { Dive, battery_ticks, jar_count }
+import ./moment { Causes, Event, Moment }
 import ./notice { Mood, Notice }
 import ./picture
 import ./sea
@@ -75,6 +77,32 @@ pub fn draw_notice(edit frame: Frame, shown: Notice) {
     )
     :empty_sea => {}
   }
+}
+
+// A replay has this line in place of the notice.
+pub fn moment_line(followed: Species, latest: Moment?) -> Text {
+  shown = latest else return "{followed.title}: nothing yet."
+  "{stopwatch(shown.frame)} {followed.title} {account_of(shown.event)}."
+}
+
+fn account_of(event: Event) -> Text {
+  match event {
+    :darted(causes) => {
+      named = names_of(causes)
+      if named.is_empty() { "darted in an eddy" } else { "darted after {named.join(", ")}" }
+    }
+  }
+}
+
+fn names_of(causes: Causes) -> List<Text> {
+  var names = List<Text>()
+  for joint in Joint.all {
+    pace = causes.paces[Int(joint)]
+    if pace > 0 { names.push("{joint.name} {pace_names[pace]}") }
+  }
+
+  if causes.has_shut_lid { names.push("lid") }
+  names
 }
 
 pub fn draw_levers(edit frame: Frame, arm: Arm) {

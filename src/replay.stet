@@ -2,15 +2,19 @@
 // report.
 import ./creature { Creature }
 import ./dive { Dive }
+import ./moment { Moment }
 import ./recording { Recording }
 import ./report { Entry }
 
 // `shown` is the frame that's on the screen, and `row` is the followed animal's in the list.
+// `moments` are that animal's, and the line under the scene has the last of the first `reached`.
 pub type Replay {
   recording: Recording,
   listed: Frozen<List<Entry>>,
   pub readonly shown: Dive,
   pub readonly row: Size,
+  moments: List<Moment> = [],
+  reached: Size = 0,
   pub readonly is_playing: Bool = false,
 }
 
@@ -24,6 +28,7 @@ pub fn Replay.new(earlier: Recording, ended: Dive, row: Size) -> Replay {
   }
 
   opened.recording.add(ended)
+  opened.follow(row)
   opened.go_to(0)
   opened
 }
@@ -35,7 +40,19 @@ pub fn Replay.followed(self) -> read Creature { @listed.value[@row].animal() }
 
 fn Replay.last_frame(self) -> Size { @recording.notes.size - 1 }
 
-fn Replay.go_to(edit self, frame: Size) { @recording.seek(edit @shown, frame) }
+// Returns the moment for the line under the scene, or none if the animal has had none yet.
+pub fn Replay.moment(self) -> Moment? {
+  if @reached == 0 { none } else { @moments[@reached - 1] }
+}
+
+fn Replay.go_to(edit self, frame: Size) {
+  @recording.seek(edit @shown, frame)
+  @reached = count_up_to(@moments, frame)
+}
+
+fn count_up_to(moments: [Moment], frame: Size) -> Size {
+  moments.find_where(later => later.frame > frame) else moments.size
+}
 
 pub fn Replay.play_or_stop(edit self) { @is_playing = not @is_playing and @frame() < @last_frame() }
 
@@ -51,4 +68,10 @@ pub fn Replay.step(edit self, frames: Int) {
   @go_to((@frame() + frames).clamp(0, @last_frame()))
 }
 
-pub fn Replay.follow_next(edit self) { @row = (@row + 1) % @listed.value.size }
+pub fn Replay.follow_next(edit self) { @follow((@row + 1) % @listed.value.size) }
+
+fn Replay.follow(edit self, row: Size) {
+  @row = row
+  @moments = moment.all_of(@followed().id, @recording.notes)
+  @reached = count_up_to(@moments, @frame())
+}

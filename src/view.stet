@@ -131,7 +131,7 @@ fn replaying(edit app: App) {
 fn watch(edit watched: Replay) {
   line((edit frame) => gauges.draw_supplies(edit frame, watched.shown))
   ui.canvas((edit frame) => scene.draw(edit frame, watched.shown, watched.followed().id))
-  ui.label("")
+  ui.label(" {gauges.moment_line(watched.followed().species, watched.moment())}")
   line((edit frame) => gauges.draw_levers(edit frame, watched.shown.arm))
   space = if watched.is_playing { "stop" } else { "play" }
   hint("Replay:  Space {space}  ← → 1 s  , . frame  Tab animal  V/Q/Esc back")

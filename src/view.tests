@@ -518,3 +518,16 @@ test "a specimen has brackets only until it's sealed, and Tab doesn't stop the p
   expect game.frame_after(" \t") == 290 and game.bracket() is not none
   expect game.frame_in(250ms) == 295
 }
+
+test "the line has the followed animal's latest moment, and nothing before its first" {
+  var game = played([(20, "sss")], 23)
+  expect game.frame_after(down.repeat(3) + "v" + right + right) == 23
+  expect game.notice_line() == "0:01 Sea angel darted after shoulder rush."
+  expect game.frame_after(",") == 22 and game.notice_line() == "Sea angel: nothing yet."
+  expect game.frame_after(left) == 2 and game.frame_after(left) == 0
+  expect game.frame_after(right) == 20 and game.screen().contains("shoulder A ---|>>> S rush")
+  _ = game.press(" ")
+  expect game.frame_in(1s) == 23 and game.screen().contains("Space play")
+  expect game.notice_line() == "0:01 Sea angel darted after shoulder rush."
+  expect game.frame_after("\t\t\t") == 23 and game.notice_line() == "Salp: nothing yet."
+}

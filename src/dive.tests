@@ -102,6 +102,10 @@ pub fn empty_sea(start: Arm = Arm.new()) -> Dive {
 // Only this module can set up a dive, so other modules' tests do it through these.
 pub fn add_animal(edit dive: Dive, species: Species, local: Vec) { dive.place(species, local) }
 
+pub fn move_to(edit dive: Dive, index: Size, local: Vec) {
+  dive.free[index].position = dive.arm.pose().jar.to_sea(local)
+}
+
 // Raises a small cloud at a point in the jar's frame.
 pub fn add_silt(edit dive: Dive, local: Vec) {
   cloud = Paddle { position: dive.arm.pose().jar.to_sea(local), velocity: vec(100.0, 0.0) }

@@ -91,6 +91,8 @@ fn account_of(event: Event) -> Text {
       named = names_of(causes)
       if named.is_empty() { "darted in an eddy" } else { "darted after {named.join(", ")}" }
     }
+    :missed(millimeters) => "was missed by {millimeters / 10}.{millimeters % 10} cm"
+    :sealed(points) => "was sealed: {points} points"
   }
 }
 

@@ -61,6 +61,13 @@ pub fn encloses(center: Vec, radius: F64) -> Bool {
     and center.y + radius <= half_width
 }
 
+// Returns the shortest move that would put a round body wholly inside, if there were no glass.
+pub fn move_to_enclose(center: Vec, radius: F64) -> F64 {
+  inside =
+    center.max(vec(radius, radius - half_width)).min(vec(depth - radius, half_width - radius))
+  (inside - center).length()
+}
+
 // A body is moved no more than this at a time, so that it can't jump a wall.
 const slide_step = 1.0
 

@@ -45,3 +45,16 @@ test "a body that passes by is one that the glass wouldn't have moved" {
     }
   }
 }
+
+test "the shortest move into the jar goes straight through the glass" {
+  for (center, needed) in [
+    (vec(9.0, 3.0), 0.0),
+    (vec(20.0, -3.5), 6.0),
+    (vec(-10.0, 0.0), 15.0),
+    (vec(9.0, 20.5), 17.0),
+    (vec(17.0, -7.5), 5.0),
+    (vec(-7.0, 8.5), 13.0),
+  ] {
+    expect move_to_enclose(center, 5.0) == needed
+  }
+}

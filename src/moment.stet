@@ -2,7 +2,7 @@
 // recording's notes, of which there's one for each frame.
 import ./arm { Joint, Pace }
 import ./creature { Id }
-import ./recording { Note }
+import ./note { Gap, Note }
 
 // A dart is put down to what the pilot did in this many frames before it.
 const cause_frames = 40
@@ -10,20 +10,46 @@ const cause_frames = 40
 // `paces` has each joint's fastest.
 pub data Causes { paces: [Pace; 3], has_shut_lid: Bool }
 
-pub type Event = darted(Causes)
+pub type Event = darted(Causes) | missed(millimeters: Int) | sealed(points: Int)
 
 pub data Moment { frame: Size, event: Event }
 
-// Returns an animal's moments in order.
-pub fn all_of(animal: Id, notes: [Frozen<Note>]) -> List<Moment> {
+// Returns an animal's moments in order, with a dart before any other in its frame. `listed` has all
+// of the dive's animals, in the list's order.
+pub fn all_of(animal: Id, listed: [Id], notes: [Frozen<Note>]) -> List<Moment> {
   var found = List<Moment>()
   for frame, note in notes {
     if note.darted.has(animal) {
       found.push(Moment { frame, event: :darted(causes_of_dart(notes, frame)) })
     }
+
+    if lid_event(animal, listed, notes, frame) is some(event) {
+      found.push(Moment { frame, event })
+    }
   }
 
   found
+}
+
+fn lid_event(animal: Id, listed: [Id], notes: [Frozen<Note>], frame: Size) -> Event? {
+  match notes[frame].lid {
+    :idle => none
+    :missed(gaps) => {
+      gap = try shortest(gaps, listed)
+      if gap.animal == animal { :missed(millimeters_in(gap.length)) } else { none }
+    }
+    :sealed(caught, points) => if caught == animal { :sealed(points) } else { none }
+  }
+}
+
+// A tie goes to the animal that's higher in the list.
+fn shortest(gaps: [Gap], listed: [Id]) -> Gap? {
+  gaps.min_by(gap => (gap.length, listed.find(gap.animal) else panic("every animal is listed")))
+}
+
+// Rounds up. Whatever was missed wasn't inside, even if its gap was lost in rounding.
+fn millimeters_in(centimeters: F64) -> Int {
+  max((centimeters * 10.0).ceil().to_int() else panic("a gap is finite"), 1)
 }
 
 // A frame's levers drive the tick after it, so the dart's own frame has no part in this.
@@ -31,7 +57,7 @@ fn causes_of_dart(notes: [Frozen<Note>], frame: Size) -> Causes {
   recent = notes[..frame].last_items(cause_frames)
   Causes {
     paces: [fastest(recent, :shoulder), fastest(recent, :elbow), fastest(recent, :wrist)],
-    has_shut_lid: recent.any(note => note.has_shut_lid),
+    has_shut_lid: recent.any(note => note.value.has_shut_lid()),
   }
 }
 

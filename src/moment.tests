@@ -1,12 +1,16 @@
 import ./app { App }
 import ./arm { Turn }
-import ./dive { add_animal, empty_sea }
+import ./creature
+import ./dive { add_animal, add_silt, empty_sea }
 import ./gauges
 import ./report
 import ./sea { vec }
 
 // Keys, each with the number of ticks after which it's typed.
 type Script = List<(Size, Text)>
+
+// This brings the jar round the glass squid, which is wholly inside from frame 281.
+const approach: Script = [(0, "sd"), (140, "f"), (190, "d")]
 
 fn App.type_keys(edit self, keys: Str) {
   for key in keys.chars {
@@ -27,8 +31,9 @@ fn App.told(edit self) -> List<List<Text>> {
   @surface()
   var whole = copy @recording
   whole.add(@dive)
+  ids = report.entries(@dive).map(entry => entry.animal().id)
   report.entries(@dive).map(
-    entry => all_of(entry.animal().id, whole.notes)
+    entry => all_of(entry.animal().id, ids, whole.notes)
       .map(found => "{found.frame}: {gauges.moment_line(entry.animal().species, found)}")
   )
 }
@@ -65,7 +70,7 @@ fn causes_with_keys_in(busy: Size) -> Causes {
   notes = List.filled_by(52, frame => Frozen.of(Note {
     darted: [],
     arm: if frame == busy { driven } else { arm.Arm.new() },
-    has_shut_lid: frame == busy,
+    lid: if frame == busy { :missed([]) } else { :idle },
   }))
 
   causes_of_dart(notes, 50)
@@ -76,7 +81,7 @@ test "a dart's causes go back 40 frames, and no further" {
   expect causes_with_keys_in(each(9, 50, 51)) == Causes { paces: [0, 0, 0], has_shut_lid: false }
 }
 
-test "an animal that's sealed in the frame that it darts still has that dart, once" {
+test "an animal that's sealed in the frame that it darts has that dart, and then its catch" {
   var app = App { site: 1, dive: empty_sea() }
   add_animal(edit app.dive, :glass_squid, vec(9.0, 0.0))
   app.type_keys("jjj")
@@ -84,5 +89,69 @@ test "an animal that's sealed in the frame that it darts still has that dart, on
   now = app.dive.ticks
   app.shut_lid()
   app.run_to(30)
-  expect app.told() == [["{now}: 0:00 Glass squid darted after wrist rush."]]
+  expect app.told() == [
+    [
+      "{now}: 0:00 Glass squid darted after wrist rush.",
+      "{now}: 0:00 Glass squid was sealed: {app.dive.score()} points.",
+    ],
+  ]
+}
+
+// Returns what's told of a dive in which only the animal in this row has any moments.
+fn only_in_row(row: Size, lines: [Text]) -> List<List<Text>> {
+  List.filled_by(7, other => if other == row { copy lines } else { [] })
+}
+
+test "a catch is its animal's only moment, even in the last frame" {
+  expect told_at_site_1(approach + [(290, "\r")], each(290, 300))
+    == only_in_row(0, ["290: 0:14 Glass squid was sealed: 60 points."])
+}
+
+test "a catch in silt has the list's half points" {
+  var app = App { site: 1, dive: empty_sea() }
+  add_animal(edit app.dive, :comb_jelly, vec(9.0, 0.0))
+  add_silt(edit app.dive, vec(9.0, 0.0))
+  app.shut_lid()
+  expect app.told() == [["0: 0:00 Comb jelly was sealed: 15 points."]]
+}
+
+test "a miss says by how much, and an Enter while the lid is opening isn't another" {
+  expect told_at_site_1(approach + [(250, "\r\r"), (279, "\r")], 300) == only_in_row(1, [
+    "250: 0:12 Glass squid was missed by 3.0 cm.",
+    "252: 0:12 Glass squid darted after shoulder creep, elbow creep, lid.",
+  ])
+}
+
+test "a miss is rounded up, and is never by nothing" {
+  expect told_at_site_1(approach + [(280, "\r")], 300)[1][0]
+    == "280: 0:14 Glass squid was missed by 0.1 cm."
+  expect [0.0, 1e-15, 0.1, 0.101, 3.0, 3.001].map(gap => millimeters_in(gap))
+    == [1, 1, 1, 2, 30, 31]
+}
+
+test "a miss belongs to the body that was nearest to being inside, and not the nearest center" {
+  var app = App { site: 1, dive: empty_sea() }
+  add_animal(edit app.dive, :moon_jelly, vec(20.0, 0.0))
+  add_animal(edit app.dive, :salp, vec(20.96, 0.0))
+  app.shut_lid()
+  expect app.told() == [[], ["0: 0:00 Salp was missed by 6.5 cm."]]
+}
+
+test "a tied miss goes to the animal that's higher in the list, as a later catch leaves it" {
+  var app = App { site: 1, dive: empty_sea() }
+  for species in [creature.Species.salp, :sea_angel] {
+    add_animal(edit app.dive, species, vec(16.46, 0.0))
+  }
+
+  app.shut_lid()
+  if each(false, true) {
+    expect app.told() == [["0: 0:00 Salp was missed by 2.0 cm."], []]
+    return
+  }
+
+  app.run_to(30)
+  dive.move_to(edit app.dive, 1, vec(5.0, 0.0))
+  expect app.dive.shut_lid() == :caught(:sea_angel)
+  misses = app.told().map(lines => lines.filter(line => line.contains("missed")))
+  expect misses == [["0: 0:00 Sea angel was missed by 2.0 cm."], []]
 }

@@ -3,32 +3,11 @@
 //
 // Every frame whole would take a gigabyte. But the sea does the same again if the pilot does, so
 // most frames need only a note of what the keys did.
-import ./arm { Arm }
-import ./creature { Id }
-import ./dive { Dive, lid_ticks }
+import ./dive { Dive }
+import ./note { Note }
 
 // No frame is more than this many ticks on from one that's kept whole.
 const checkpoint_ticks = 100
-
-// `darted` has the animals whose darts began in the tick that led to this frame. `arm` has the
-// levers as the frame's keys left them.
-pub data Note { darted: List<Id>, arm: Arm, has_shut_lid: Bool }
-
-fn Note.of(dive: Dive) -> Note {
-  var darted = List<Id>()
-  for animal in dive.free {
-    if animal.has_just_darted() { darted.push(animal.id) }
-  }
-
-  // An animal can be sealed in the very frame that it darts.
-  if dive.specimens.last() is some(sealed)
-      and sealed.ticks == dive.ticks
-      and sealed.animal.has_just_darted() {
-    darted.push(sealed.animal.id)
-  }
-
-  Note { darted, arm: dive.arm, has_shut_lid: dive.lid_wait == lid_ticks }
-}
 
 // The interface copies its state for every key and tick, so what's recorded is frozen, and shared.
 pub type Recording {
@@ -59,6 +38,6 @@ pub fn Recording.seek(self, edit shown: Dive, frame: Size) {
   for next in shown.ticks + 1..=frame {
     shown.tick()
     shown.arm = @notes[next].arm
-    if @notes[next].has_shut_lid { _ = shown.shut_lid() }
+    if @notes[next].value.has_shut_lid() { _ = shown.shut_lid() }
   }
 }

@@ -72,6 +72,7 @@ pub fn Replay.follow_next(edit self) { @follow((@row + 1) % @listed.value.size) 
 
 fn Replay.follow(edit self, row: Size) {
   @row = row
-  @moments = moment.all_of(@followed().id, @recording.notes)
+  ids = @listed.value.map(entry => entry.animal().id)
+  @moments = moment.all_of(ids[row], ids, @recording.notes)
   @reached = count_up_to(@moments, @frame())
 }

@@ -1,0 +1,51 @@
+// What's kept of every frame of a dive: enough to play it again, and to find its moments.
+import ./arm { Arm }
+import ./creature { Id }
+import ./dive { Dive, Specimen, lid_ticks }
+import ./jar
+
+// How far an animal would have had to move to be wholly inside.
+pub data Gap { animal: Id, length: F64 }
+
+// What the lid did in a frame. A miss keeps every free animal's gap, since a tie goes by the list,
+// whose order isn't known until the dive is over.
+pub type Lid = idle | missed(List<Gap>) | sealed(animal: Id, points: Int)
+
+// `darted` has the animals whose darts began in the tick that led to this frame. `arm` has the
+// levers as the frame's keys left them.
+pub data Note { darted: List<Id>, arm: Arm, lid: Lid }
+
+pub fn Note.of(dive: Dive) -> Note {
+  Note { darted: darted_in(dive), arm: dive.arm, lid: lid_in(dive) }
+}
+
+pub fn Note.has_shut_lid(self) -> Bool { @lid is :missed(_) | :sealed(_, _) }
+
+fn just_sealed(dive: Dive) -> read Specimen? {
+  sealed = try dive.specimens.last()
+  if sealed.ticks == dive.ticks { sealed } else { none }
+}
+
+fn darted_in(dive: Dive) -> List<Id> {
+  var darted = List<Id>()
+  for animal in dive.free {
+    if animal.has_just_darted() { darted.push(animal.id) }
+  }
+
+  // An animal can be sealed in the very frame that it darts.
+  if just_sealed(dive) is some(sealed) and sealed.animal.has_just_darted() {
+    darted.push(sealed.animal.id)
+  }
+
+  darted
+}
+
+fn lid_in(dive: Dive) -> Lid {
+  if just_sealed(dive) is some(sealed) { return :sealed(sealed.animal.id, sealed.points()) }
+  if dive.lid_wait < lid_ticks { return :idle }
+  at = dive.arm.pose().jar
+  :missed(dive.free.map(animal => Gap {
+    animal: animal.id,
+    length: jar.move_to_enclose(at.to_local(animal.position), animal.species.radius),
+  }))
+}

@@ -2,7 +2,7 @@
 import random { Rng }
 import ./arm { Arm, Pose }
 import ./barriers { is_in_bounds }
-import ./creature { Creature, Species }
+import ./creature { Creature, Id, Species }
 import ./field { Cell }
 import ./jar { Jar }
 import ./sea { Vec, vec }
@@ -196,7 +196,13 @@ fn deepest_inside(animals: [Creature], at: Jar) -> Size? {
 pub fn Dive.would_catch(self) -> Bool {
   claim result == (@can_shut_lid() and @free.any(animal => fits(animal, @arm.pose().jar)))
 
-  @can_shut_lid() and deepest_inside(@free, @arm.pose().jar) is not none
+  @catchable() is not none
+}
+
+// Returns the animal that shutting the lid now would catch.
+pub fn Dive.catchable(self) -> Id? {
+  if not @can_shut_lid() { return none }
+  @free[try deepest_inside(@free, @arm.pose().jar)].id
 }
 
 pub fn Dive.shut_lid(edit self) -> Snap {

@@ -92,6 +92,10 @@ fn account_of(event: Event) -> Text {
       if named.is_empty() { "darted in an eddy" } else { "darted after {named.join(", ")}" }
     }
     :missed(millimeters) => "was missed by {millimeters / 10}.{millimeters % 10} cm"
+    :lost_chance(frames) => {
+      hundredths = frames * 100 / sea.ticks_per_second
+      "could have been caught for {hundredths / 100}.{(hundredths % 100).zero_pad(2)} s"
+    }
     :sealed(points) => "was sealed: {points} points"
   }
 }

@@ -10,7 +10,11 @@ const cause_frames = 40
 // `paces` has each joint's fastest.
 pub data Causes { paces: [Pace; 3], has_shut_lid: Bool }
 
-pub type Event = darted(Causes) | missed(millimeters: Int) | sealed(points: Int)
+pub type Event =
+  | darted(Causes)
+  | missed(millimeters: Int)
+  | lost_chance(frames: Size)
+  | sealed(points: Int)
 
 pub data Moment { frame: Size, event: Event }
 
@@ -34,12 +38,23 @@ pub fn all_of(animal: Id, listed: [Id], notes: [Frozen<Note>]) -> List<Moment> {
 fn lid_event(animal: Id, listed: [Id], notes: [Frozen<Note>], frame: Size) -> Event? {
   match notes[frame].lid {
     :idle => none
+    :could_catch(_) => :lost_chance(try chance_lost_from(animal, notes, frame))
     :missed(gaps) => {
       gap = try shortest(gaps, listed)
       if gap.animal == animal { :missed(millimeters_in(gap.length)) } else { none }
     }
     :sealed(caught, points) => if caught == animal { :sealed(points) } else { none }
   }
+}
+
+// Returns the length of the run of chances that begins at this frame, if one does and it wasn't
+// taken.
+fn chance_lost_from(animal: Id, notes: [Frozen<Note>], frame: Size) -> Size? {
+  if not notes[frame].value.could_catch(animal) { return none }
+  if frame > 0 and notes[frame - 1].value.could_catch(animal) { return none }
+  length = notes[frame..].find_where(later => not later.value.could_catch(animal))
+    else panic("nothing can be caught in the last frame")
+  if notes[frame + length].lid is :sealed(caught, _) and caught == animal { none } else { length }
 }
 
 // A tie goes to the animal that's higher in the list.

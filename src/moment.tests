@@ -155,3 +155,38 @@ test "a tied miss goes to the animal that's higher in the list, as a later catch
   misses = app.told().map(lines => lines.filter(line => line.contains("missed")))
   expect misses == [["0: 0:00 Sea angel was missed by 2.0 cm."], []]
 }
+
+test "a chance that's lost is at its first frame, ahead of the darts that ended it" {
+  expect told_at_site_1(approach + [(300, "aaa")], 400)[1] == [
+    "281: 0:14 Glass squid could have been caught for 1.25 s.",
+    "305: 0:15 Glass squid darted after shoulder sweep, elbow creep.",
+    "326: 0:16 Glass squid darted after shoulder sweep, elbow creep.",
+  ]
+}
+
+test "each run of chances is a moment, and the last frame is in none" {
+  set_time_limit(120s)
+  expect told_at_site_1(approach, 281)[1].is_empty()
+  expect told_at_site_1(approach, 282)[1]
+    == ["281: 0:14 Glass squid could have been caught for 0.05 s."]
+  expect told_at_site_1(approach, 290)[1]
+    == ["281: 0:14 Glass squid could have been caught for 0.45 s."]
+  expect told_at_site_1(approach, 1200)[1] == [
+    "281: 0:14 Glass squid could have been caught for 16.40 s.",
+    "1032: 0:51 Glass squid could have been caught for 8.40 s.",
+  ]
+}
+
+test "only the deeper of two has the chance, and it's lost if the other is then caught" {
+  var app = App { site: 1, dive: empty_sea() }
+  add_animal(edit app.dive, :salp, vec(9.0, 0.0))
+  add_animal(edit app.dive, :sea_angel, vec(12.0, 0.0))
+  app.run_to(10)
+  dive.move_to(edit app.dive, 1, vec(5.0, 0.0))
+  app.shut_lid()
+  app.run_to(12)
+  expect app.told() == [
+    ["10: 0:00 Sea angel was sealed: 40 points."],
+    ["0: 0:00 Salp could have been caught for 0.50 s."],
+  ]
+}

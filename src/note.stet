@@ -7,9 +7,9 @@ import ./jar
 // How far an animal would have had to move to be wholly inside.
 pub data Gap { animal: Id, length: F64 }
 
-// What the lid did in a frame. A miss keeps every free animal's gap, since a tie goes by the list,
-// whose order isn't known until the dive is over.
-pub type Lid = idle | missed(List<Gap>) | sealed(animal: Id, points: Int)
+// What the lid did in a frame, or could have. A miss keeps every free animal's gap, since a tie
+// goes by the list, whose order isn't known until the dive is over.
+pub type Lid = idle | could_catch(Id) | missed(List<Gap>) | sealed(animal: Id, points: Int)
 
 // `darted` has the animals whose darts began in the tick that led to this frame. `arm` has the
 // levers as the frame's keys left them.
@@ -20,6 +20,10 @@ pub fn Note.of(dive: Dive) -> Note {
 }
 
 pub fn Note.has_shut_lid(self) -> Bool { @lid is :missed(_) | :sealed(_, _) }
+
+pub fn Note.could_catch(self, animal: Id) -> Bool {
+  @lid is :could_catch(inside) and inside == animal
+}
 
 fn just_sealed(dive: Dive) -> read Specimen? {
   sealed = try dive.specimens.last()
@@ -42,6 +46,7 @@ fn darted_in(dive: Dive) -> List<Id> {
 
 fn lid_in(dive: Dive) -> Lid {
   if just_sealed(dive) is some(sealed) { return :sealed(sealed.animal.id, sealed.points()) }
+  if dive.catchable() is some(animal) { return :could_catch(animal) }
   if dive.lid_wait < lid_ticks { return :idle }
   at = dive.arm.pose().jar
   :missed(dive.free.map(animal => Gap {

@@ -29,7 +29,7 @@ pub fn Replay.new(earlier: Recording, ended: Dive, row: Size) -> Replay {
 
   opened.recording.add(ended)
   opened.follow(row)
-  opened.go_to(0)
+  if opened.moments.is_empty() { opened.go_to(0) } else { opened.visit(0) }
   opened
 }
 
@@ -50,6 +50,12 @@ fn Replay.go_to(edit self, frame: Size) {
   @reached = count_up_to(@moments, frame)
 }
 
+// Goes to a moment, and keeps it on the line even if another follows in the same frame.
+fn Replay.visit(edit self, index: Size) {
+  @go_to(@moments[index].frame)
+  @reached = index + 1
+}
+
 fn count_up_to(moments: [Moment], frame: Size) -> Size {
   moments.find_where(later => later.frame > frame) else moments.size
 }
@@ -65,7 +71,20 @@ pub fn Replay.tick(edit self) {
 // Stops, and moves this many frames forward or back, as far as either end.
 pub fn Replay.step(edit self, frames: Int) {
   @is_playing = false
-  @go_to((@frame() + frames).clamp(0, @last_frame()))
+  target = (@frame() + frames).clamp(0, @last_frame())
+  if target != @frame() { @go_to(target) }
+}
+
+// Stops, and goes back to the moment on the line, or to the one before if it's there already.
+pub fn Replay.previous_moment(edit self) {
+  @is_playing = false
+  latest = @moment() else return
+  if latest.frame < @frame() { @visit(@reached - 1) } else if @reached > 1 { @visit(@reached - 2) }
+}
+
+pub fn Replay.next_moment(edit self) {
+  @is_playing = false
+  if @reached < @moments.size { @visit(@reached) }
 }
 
 pub fn Replay.follow_next(edit self) { @follow((@row + 1) % @listed.value.size) }

@@ -134,7 +134,7 @@ fn watch(edit watched: Replay) {
   ui.label(" {gauges.moment_line(watched.followed().species, watched.moment())}")
   line((edit frame) => gauges.draw_levers(edit frame, watched.shown.arm))
   space = if watched.is_playing { "stop" } else { "play" }
-  hint("Replay:  Space {space}  ← → 1 s  , . frame  Tab animal  V/Q/Esc back")
+  hint("Replay:  Space {space}  ← → 1 s  , . frame  ↑ ↓ moment  Tab animal  V/Q/Esc back")
 
   if watched.is_playing and ui.every("play", tick) { watched.tick() }
   if is_typed(' ') { watched.play_or_stop() }
@@ -142,6 +142,8 @@ fn watch(edit watched: Replay) {
   if ui.is_pressed(:right) { watched.step(sea.ticks_per_second) }
   if is_typed(',') { watched.step(-1) }
   if is_typed('.') { watched.step(1) }
+  if ui.is_pressed(:up) { watched.previous_moment() }
+  if ui.is_pressed(:down) { watched.next_moment() }
   if ui.is_pressed(:tab) { watched.follow_next() }
 }
 

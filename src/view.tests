@@ -349,6 +349,7 @@ test "a tap brings up the guide before the arm has moved, and Space takes it awa
   expect game.press(" ") == before and game.app.dive.ticks == 0
 }
 
+const up = "\x1b[A"
 const down = "\x1b[B"
 const right = "\x1b[C"
 const left = "\x1b[D"
@@ -451,7 +452,7 @@ test "a key that moves stops the playing" {
   var game = played([], 60)
   _ = game.press("v ")
   expect game.frame_in(1500ms) == 30
-  (key, frame) = each((left, 10), (right, 50), (",", 29), (".", 31))
+  (key, frame) = each((left, 10), (right, 50), (",", 29), (".", 31), (up, 30), (down, 30))
   expect game.frame_after(key) == frame and game.frame_in(250ms) == frame
 }
 
@@ -468,7 +469,7 @@ test "playing waits while the terminal is too small" {
 test "no key in a replay works the arm or the lid, and the report comes back as it was" {
   var game = played(approach + [(290, "\r")], 300)
   before = game.frame().runs()
-  expect game.frame_after("v" + right.repeat(15) + ",".repeat(11)) == 289
+  expect game.frame_after("v,") == 289
   inside = game.frame().runs()
   for key in "\rasdfjkpernw".chars {
     _ = game.press("{key}")
@@ -490,7 +491,7 @@ fn Game.bracket(edit self) -> (Int, Int)? {
 
 test "Tab follows each animal of the list in turn, and the report then selects that one" {
   var game = played(approach + [(290, "\r")], 300)
-  expect game.frame_after("v" + right.repeat(15) + left) == 280
+  expect game.frame_after("v" + ",".repeat(10)) == 280
   :replaying(watched) = copy game.app.stage else panic("the replay is open")
   listed = report.entries(game.app.dive)
   for row in [0, 1, 2, 3, 4, 5, 6, 0, 1] {
@@ -512,7 +513,7 @@ test "Tab follows each animal of the list in turn, and the report then selects t
 
 test "a specimen has brackets only until it's sealed, and Tab doesn't stop the playing" {
   var game = played(approach + [(290, "\r")], 300)
-  expect game.frame_after("v" + right.repeat(15) + ",".repeat(11)) == 289
+  expect game.frame_after("v,") == 289
   expect game.bracket() is not none
   expect game.frame_after(".") == 290 and game.bracket() is none
   expect game.frame_after(" \t") == 290 and game.bracket() is not none
@@ -521,7 +522,7 @@ test "a specimen has brackets only until it's sealed, and Tab doesn't stop the p
 
 test "the line has the followed animal's latest moment, and nothing before its first" {
   var game = played([(20, "sss")], 23)
-  expect game.frame_after(down.repeat(3) + "v" + right + right) == 23
+  expect game.frame_after(down.repeat(3) + "v") == 23
   expect game.notice_line() == "0:01 Sea angel darted after shoulder rush."
   expect game.frame_after(",") == 22 and game.notice_line() == "Sea angel: nothing yet."
   expect game.frame_after(left) == 2 and game.frame_after(left) == 0
@@ -530,4 +531,78 @@ test "the line has the followed animal's latest moment, and nothing before its f
   expect game.frame_in(1s) == 23 and game.screen().contains("Space play")
   expect game.notice_line() == "0:01 Sea angel darted after shoulder rush."
   expect game.frame_after("\t\t\t") == 23 and game.notice_line() == "Salp: nothing yet."
+}
+
+// Returns the frame and the line under the scene after these keys.
+fn Game.told_after(edit self, keys: Str) -> (Size, Text) { (@frame_after(keys), @notice_line()) }
+
+test "the replay opens at a catch, and the frame before has it all still to do" {
+  var game = Game {}
+  for (ticks, keys) in approach + [(290, "\r")] {
+    game.run_to(ticks)
+    _ = game.press("p")
+    game.session.advance(each(0s, 1h))
+    _ = game.press("p" + keys)
+  }
+
+  game.play([], 300)
+  expect game.told_after("v") == (290, "0:14 Glass squid was sealed: 60 points.")
+  expect game.screen().contains("3:46    Jars [*][ ][ ][ ][ ]    Score 60")
+  expect game.frame_after(up) == 290 and game.frame_after(down) == 290
+  expect game.told_after(",") == (289, "Glass squid: nothing yet.")
+  expect game.screen().contains("Jars [ ][ ][ ][ ][ ]    Score 0")
+  expect game.count_in(picture.tint(110.0, 255.0, 120.0)) > 10
+  expect game.screen().lines()[23]
+    == " Replay:  Space play  ← → 1 s  , . frame  ↑ ↓ moment  Tab animal  V/Q/Esc back"
+}
+
+test "Up and Down go from moment to moment, and Tab keeps the frame" {
+  var game = played(approach + [(300, "aaa")], 400)
+  chance = "0:14 Glass squid could have been caught for 1.25 s."
+  dart = "Glass squid darted after shoulder sweep, elbow creep."
+  expect game.told_after(down + "v") == (281, chance)
+  expect game.told_after(down) == (305, "0:15 {dart}")
+  for _ in 0..2 { expect game.told_after(down) == (326, "0:16 {dart}") }
+  expect game.told_after(left) == (306, "0:15 {dart}")
+  expect game.told_after(up) == (305, "0:15 {dart}")
+  for _ in 0..2 { expect game.told_after(up) == (281, chance) }
+  expect game.told_after("\t") == (281, "Moon jelly: nothing yet.")
+  expect game.frame_after(down) == 321 and game.notice_line().starts_with("0:16 Moon jelly darted")
+  _ = game.press(escape)
+  expect game.app.selected == 2 and ui.highlighted_text(game.frame()).contains("Moon jelly")
+}
+
+test "two moments in one frame are visited in turn, the dart first" {
+  var game = played([(20, "sss"), (23, "\r")], 24)
+  dart = (23, "0:01 Sea angel darted after shoulder rush.")
+  expect game.told_after(down.repeat(3) + "v") == dart
+  miss = game.told_after(down)
+  expect miss.0 == 23 and miss.1.starts_with("0:01 Sea angel was missed by ")
+  expect game.told_after(up) == dart
+
+  // Any other way to the frame gives the later one.
+  expect game.told_after(each(",.", ".,", "\t".repeat(7), "." + up)) == miss
+  expect game.told_after(up) == dart and game.told_after(".") == (24, miss.1)
+}
+
+test "a whole dive can be stepped through, and the next dive's replay has none of it" {
+  set_time_limit(120s)
+  var game = Game {}
+  game.run_to(4800)
+  expect game.screen().contains("The battery is flat.")
+  expect game.frame_after("v") == 0 and game.screen().contains(" 4:00 ")
+  expect game.frame_after(right.repeat(239)) == 4780
+  for _ in 0..2 {
+    expect game.frame_after(right) == 4800 and game.screen().contains(" 0:00 ")
+  }
+
+  for _ in 0..7 { expect game.told_after("\t").1.ends_with(": nothing yet.") }
+
+  _ = game.press("vr")
+  game.play([(0, "\r")], 60)
+  expect game.frame_after("v" + right.repeat(4)) == 60
+  lines = List.filled_by(7, _ => game.told_after("\t").1)
+  expect lines.filter(told => not told.ends_with(": nothing yet."))
+    == ["0:00 Sea angel was missed by 13.4 cm."]
+  expect game.frame_after("\t\t\t" + up) == 0 and game.frame_after(down) == 0
 }

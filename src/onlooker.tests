@@ -20,18 +20,31 @@ fn crowded(edit rng: Rng) -> App {
   app
 }
 
-// Plays random keys, often several to a frame, and surfaces after `ticks` unless the jars fill.
+// Presses one frame's keys, of which there are often several. Enter is likelier as an animal darts.
+fn fumble(edit app: App, edit rng: Rng, haste: F64) {
+  while rng.chance(haste) {
+    app.dive.arm.push_lever(Joint.all[rng.below(3)], Turn.all[rng.below(2)])
+  }
+
+  if rng.chance(0.03) { app.dive.arm.stop() }
+  is_flustered = app.dive.free.any(animal => animal.has_just_darted())
+  if rng.chance(if is_flustered { 0.3 } else { 0.03 }) { app.shut_lid() }
+}
+
+// Plays random keys, and surfaces after `ticks` unless the jars fill.
 pub fn random_dive(seed: Int, ticks: Size) -> Witnessed {
   var rng = random.new(seed), frames = List<Dive>()
   var app = crowded(edit rng)
   haste = 0.02 + 0.2 * rng.float()
   while app.stage is :diving {
-    while rng.chance(haste) {
-      app.dive.arm.push_lever(Joint.all[rng.below(3)], Turn.all[rng.below(2)])
+    // A rush and then a long rest leave the animals to the eddies.
+    if app.dive.ticks == 79 - 8 * (seed % 4) {
+      for joint in Joint.all {
+        for _ in 0..4 { app.dive.arm.push_lever(joint, :anticlockwise) }
+      }
     }
 
-    if rng.chance(0.03) { app.dive.arm.stop() }
-    if rng.chance(0.03) { app.shut_lid() }
+    if 80 <= app.dive.ticks < 150 { app.dive.arm.stop() } else { fumble(edit app, edit rng, haste) }
     if app.dive.ticks == ticks {
       app.surface()
     } else {

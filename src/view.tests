@@ -1,6 +1,8 @@
 // A Session runs the view with no terminal.
+import random
 import ./autopilot
 import ./dive { Dive }
+import ./onlooker
 
 type Game {
   app: App = App { ..App.new(1), stage: :diving },
@@ -605,4 +607,59 @@ test "a whole dive can be stepped through, and the next dive's replay has none o
   expect lines.filter(told => not told.ends_with(": nothing yet."))
     == ["0:00 Sea angel was missed by 13.4 cm."]
   expect game.frame_after("\t\t\t" + up) == 0 and game.frame_after(down) == 0
+}
+
+// Returns the cockpit's characters, apart from its line under the scene and its keys.
+fn Game.instruments(edit self) -> List<List<Char>> {
+  lines = @screen().lines().map(line => line.char_list() + List.filled(80 - line.char_count(), ' '))
+  lines[..21] + lines[22..23]
+}
+
+test "a replay draws each frame as the pilot saw it, apart from the brackets" {
+  set_time_limit(120s)
+  var game = Game {}, rng = random.new(each(0..3)), seen = List<List<List<Char>>>()
+  for _ in 0..110 {
+    while rng.chance(0.3) {
+      _ = game.press(["a", "s", "s", "d", "f", "j", "k", " ", "\r", "pp"][rng.below(10)])
+    }
+
+    seen.push(game.instruments())
+    game.session.advance(tick)
+    _ = game.screen()
+  }
+
+  report_before = game.press("pe")
+  expect game.frame_after("v" + left.repeat(6) + " ") == 0
+  for frame, live in seen {
+    expect game.frame_after("") == frame
+    var shown = game.instruments()
+    for row in 1..21 {
+      for column, symbol in copy shown[row] {
+        if symbol is '[' | ']' { shown[row][column] = live[row][column] }
+      }
+    }
+
+    expect shown == live
+    game.session.advance(tick)
+  }
+
+  expect game.press("v") == report_before
+}
+
+test "no keys or terminal size can break a replay, or change the report" (
+  keys: List<u8>,
+  wider: u8,
+  taller: u8,
+) {
+  var game = played([(0, "sss\r")], 8)
+  game.session.resize((80 + Int(wider % 64), 24 + Int(taller % 32)))
+  (before, ended) = (game.screen(), copy game.app.dive)
+  _ = game.press("v")
+  choices = [" ", ",", ".", left, right, up, down, "\t", "\r", "a", "r", "w"]
+  for key in keys.first_items(12) {
+    expect game.press(choices[key % choices.size]).contains("Replay:")
+    game.session.advance(tick)
+  }
+
+  expect game.press("v\x1b[H") == before and onlooker.is_same(game.app.dive, ended)
 }

@@ -34,6 +34,12 @@ fn main() {
   wait_for(terminal, edit screen, "3:59")
   terminal.add("pe".bytes)
   wait_for(terminal, edit screen, "0 specimens")
+  terminal.add("v\x1b[D\x1b[D".bytes)
+  wait_for(terminal, edit screen, "4:00")
+  terminal.add(" ".bytes)
+  wait_for(terminal, edit screen, "3:59")
+  terminal.add("\x1b".bytes)
+  wait_for(terminal, edit screen, "0 specimens")
   terminal.add("q".bytes)
 
   // Read to the end, since it can't end while the terminal's buffer is full.

@@ -52,6 +52,7 @@ pub fn Creature.tick(edit self, flow: Flow, threat: Vec) {
   spec is_startled = old @motion is :drifting and flow.change > (old @species).tolerance
   claim @darts == old @darts + if is_startled { 1 } else { 0 }
   claim if is_startled { @motion is :darting(_, _) }
+  claim @has_just_darted() == is_startled
 
   // A calm animal goes where the water takes it, and nowhere else.
   claim if old @motion is :drifting and not is_startled {
@@ -63,7 +64,7 @@ pub fn Creature.tick(edit self, flow: Flow, threat: Vec) {
     @motion is :drifting or (@motion is :darting(_, after) and after < before)
   }
 
-  claim @species == old @species
+  claim @species == old @species and @id == old @id
 
   @position += flow.velocity * tick_seconds
   match @motion {

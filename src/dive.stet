@@ -77,6 +77,7 @@ pub fn Dive.new(site: Int) -> Dive {
 // Spreads the animals in a fan round the shoulder, within reach and clear of the jar.
 fn scatter(edit rng: Rng, start: Jar) -> List<Creature> {
   claim every animal in result { is_in_bounds(animal.species, animal.position) }
+  claim every index, animal in result { animal.id == index }
   claim every animal in result { animal.darts == 0 and animal.track.darts.is_empty() }
 
   var order = copy population, animals = List<Creature>()
@@ -201,6 +202,9 @@ pub fn Dive.would_catch(self) -> Bool {
 
 // Returns the animal that shutting the lid now would catch.
 pub fn Dive.catchable(self) -> Id? {
+  claim (result is not none)
+    == (@can_shut_lid() and @free.any(animal => fits(animal, @arm.pose().jar)))
+
   if not @can_shut_lid() { return none }
   @free[try deepest_inside(@free, @arm.pose().jar)].id
 }
@@ -222,6 +226,11 @@ pub fn Dive.shut_lid(edit self) -> Snap {
         and identical(@specimens[..(old @specimens).size], (old @specimens)[..])
         and identical(@specimens[(old @specimens).size].animal, (old @free)[index])
     }
+  }
+
+  // It's the animal that a replay says could have been caught.
+  claim if result is :caught(_) {
+    @specimens.last() is some(sealed) and (old self).catchable() == sealed.animal.id
   }
 
   // The jar's label says when and where the lid shut, and whether its animal was in silt.
@@ -339,6 +348,14 @@ pub fn Dive.tick(edit self) {
   claim identical(@specimens, old @specimens)
   claim @free.size == (old @free).size
   claim every index in 0..@free.size { @free[index].species == (old @free)[index].species }
+  claim every index in 0..@free.size { @free[index].id == (old @free)[index].id }
+
+  // A replay finds the darts that the report counts.
+  claim if (old self).ending() is none {
+    every index, was in old @free {
+      index < @free.size and @free[index].has_just_darted() == (@free[index].darts > was.darts)
+    }
+  }
 
   // The battery runs down until the dive is over, and then nothing changes.
   claim if (old self).ending() is none {
@@ -388,7 +405,8 @@ fn move_arm(edit driven: Arm, animals: [Creature]) -> Bool {
 }
 
 fn move_animal(edit animal: Creature, water: Water, before: Jar, after: Jar) {
-  claim animal.species == old animal.species
+  claim animal.species == old animal.species and animal.id == old animal.id
+  claim animal.has_just_darted() == (animal.darts > old animal.darts)
   claim records_dart(old animal, animal)
   claim blames_fairly(old animal, animal, water)
   claim follows_own_water(old animal, animal, water, before, after)

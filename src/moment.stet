@@ -18,9 +18,40 @@ pub type Event =
 
 pub data Moment { frame: Size, event: Event }
 
+pub spec fn comes_before(first: Moment, second: Moment) -> Bool {
+  first.frame < second.frame
+    or (first.frame == second.frame
+      and first.event is :darted(_)
+      and second.event is not :darted(_))
+}
+
 // Returns an animal's moments in order, with a dart before any other in its frame. `listed` has all
 // of the dive's animals, in the list's order.
 pub fn all_of(animal: Id, listed: [Id], notes: [Frozen<Note>]) -> List<Moment> {
+  // Nothing is told twice, or out of turn.
+  claim every later in 1..result.size { comes_before(result[later - 1], result[later]) }
+
+  // Nothing is made up.
+  claim every told in result {
+    told.frame < notes.size and match told.event {
+      :darted(_) => notes[told.frame].darted.has(animal)
+      else => lid_event(animal, listed, notes, told.frame) == told.event
+    }
+  }
+
+  // Nothing is left out.
+  claim every frame in 0..notes.size {
+    if notes[frame].darted.has(animal) {
+      any told in result { told.frame == frame and told.event is :darted(_) }
+    }
+  }
+
+  claim every frame in 0..notes.size {
+    if lid_event(animal, listed, notes, frame) is some(event) {
+      result.has(Moment { frame, event })
+    }
+  }
+
   var found = List<Moment>()
   for frame, note in notes {
     if note.darted.has(animal) {
@@ -36,6 +67,20 @@ pub fn all_of(animal: Id, listed: [Id], notes: [Frozen<Note>]) -> List<Moment> {
 }
 
 fn lid_event(animal: Id, listed: [Id], notes: [Frozen<Note>], frame: Size) -> Event? {
+  require frame < notes.size
+
+  spec lid = notes[frame].lid
+  claim result is not some(:darted(_))
+  claim (result is some(:sealed(_))) == (lid is :sealed(caught, _) and caught == animal)
+  claim if result is some(:sealed(points)) { lid is :sealed(_, scored) and scored == points }
+  claim (result is some(:missed(_)))
+    == (lid is :missed(gaps) and shortest(gaps, listed) is some(gap) and gap.animal == animal)
+  claim if result is some(:missed(millimeters)) { millimeters >= 1 }
+  claim if result is some(:lost_chance(length)) { is_lost_run(animal, notes, frame, length) }
+  claim every length: Size {
+    if is_lost_run(animal, notes, frame, length) { result == :lost_chance(length) }
+  }
+
   match notes[frame].lid {
     :idle => none
     :could_catch(_) => :lost_chance(try chance_lost_from(animal, notes, frame))
@@ -47,9 +92,25 @@ fn lid_event(animal: Id, listed: [Id], notes: [Frozen<Note>], frame: Size) -> Ev
   }
 }
 
+// Says whether these frames are a whole run of chances to catch the animal, and it got away.
+spec fn is_lost_run(animal: Id, notes: [Frozen<Note>], first: Int, length: Int) -> Bool {
+  end = first + length
+  0 <= first < end < notes.size
+    and (every frame in first..end {
+      notes[frame].lid is :could_catch(inside) and inside == animal
+    })
+    and (first == 0 or not (notes[first - 1].lid is :could_catch(inside) and inside == animal))
+    and not (notes[end].lid is :could_catch(inside) | :sealed(inside, _) and inside == animal)
+}
+
 // Returns the length of the run of chances that begins at this frame, if one does and it wasn't
 // taken.
 fn chance_lost_from(animal: Id, notes: [Frozen<Note>], frame: Size) -> Size? {
+  claim if result is some(length) { is_lost_run(animal, notes, frame, length) }
+  claim every length: Size {
+    if is_lost_run(animal, notes, frame, length) { result == length }
+  }
+
   if not notes[frame].value.could_catch(animal) { return none }
   if frame > 0 and notes[frame - 1].value.could_catch(animal) { return none }
   length = notes[frame..].find_where(later => not later.value.could_catch(animal))
@@ -69,6 +130,15 @@ fn millimeters_in(centimeters: F64) -> Int {
 
 // A frame's levers drive the tick after it, so the dart's own frame has no part in this.
 fn causes_of_dart(notes: [Frozen<Note>], frame: Size) -> Causes {
+  require frame <= notes.size
+
+  spec first = max(frame - 40, 0)
+  claim result.has_shut_lid
+    == any earlier in first..frame { notes[earlier].lid is :missed(_) | :sealed(_, _) }
+  claim every joint: Joint {
+    is_fastest(result.paces[Int(joint)], notes[first..frame], joint)
+  }
+
   recent = notes[..frame].last_items(cause_frames)
   Causes {
     paces: [fastest(recent, :shoulder), fastest(recent, :elbow), fastest(recent, :wrist)],
@@ -76,7 +146,14 @@ fn causes_of_dart(notes: [Frozen<Note>], frame: Size) -> Causes {
   }
 }
 
+spec fn is_fastest(pace: Int, notes: [Frozen<Note>], joint: Joint) -> Bool {
+  (every note in notes { note.arm.motor(joint).lever.abs() <= pace })
+    and (pace == 0 or any note in notes { note.arm.motor(joint).lever.abs() == pace })
+}
+
 fn fastest(notes: [Frozen<Note>], joint: Joint) -> Pace {
+  claim is_fastest(result, notes, joint)
+
   var pace: Pace = 0
   for note in notes { pace = max(pace, note.arm.motor(joint).lever.abs()) }
   pace

@@ -31,6 +31,15 @@ fn just_sealed(dive: Dive) -> read Specimen? {
 }
 
 fn darted_in(dive: Dive) -> List<Id> {
+  claim every id: Id {
+    result.has(id)
+      == (dive.free.any(animal => animal.id == id and animal.has_just_darted())
+        or (dive.specimens.last() is some(sealed)
+          and sealed.ticks == dive.ticks
+          and sealed.animal.id == id
+          and sealed.animal.has_just_darted()))
+  }
+
   var darted = List<Id>()
   for animal in dive.free {
     if animal.has_just_darted() { darted.push(animal.id) }
@@ -45,6 +54,17 @@ fn darted_in(dive: Dive) -> List<Id> {
 }
 
 fn lid_in(dive: Dive) -> Lid {
+  spec is_catch = dive.specimens.last() is some(sealed) and sealed.ticks == dive.ticks
+  claim (result is :sealed(_, _)) == is_catch
+  claim (result is :missed(_)) == (dive.lid_wait >= lid_ticks and not is_catch)
+  claim (result is :could_catch(_)) == (dive.would_catch() and not is_catch)
+  claim if result is :could_catch(animal) { dive.catchable() == animal }
+  claim if result is :sealed(animal, points) {
+    dive.specimens.last() is some(sealed)
+      and animal == sealed.animal.id
+      and points == sealed.points()
+  }
+
   if just_sealed(dive) is some(sealed) { return :sealed(sealed.animal.id, sealed.points()) }
   if dive.catchable() is some(animal) { return :could_catch(animal) }
   if dive.lid_wait < lid_ticks { return :idle }

@@ -42,6 +42,8 @@ pub fn App.surface(edit self) {
 }
 
 pub fn App.open_replay(edit self) {
+  claim identical(self, App { ..old self, stage: @stage })
+
   @stage = :replaying(Replay.new(@recording, @dive, @selected))
 }
 

@@ -33,11 +33,35 @@ pub fn Recording.add(edit self, dive: Dive) {
 pub fn Recording.seek(self, edit shown: Dive, frame: Size) {
   require frame < @notes.size
 
+  // Which frame it came from makes no difference.
+  claim if @is_frame(old shown, (old shown).ticks) { @is_frame(shown, frame) }
+
   start = @checkpoints.last_where(kept => kept.ticks <= frame) else panic("frame 0 is kept whole")
   if not (start.ticks <= shown.ticks <= frame) { shown = start.value }
-  for next in shown.ticks + 1..=frame {
-    shown.tick()
-    shown.arm = @notes[next].arm
-    if @notes[next].value.has_shut_lid() { _ = shown.shut_lid() }
+  for next in shown.ticks + 1..frame + 1 {
+    invariant if @is_frame(old shown, (old shown).ticks) {
+      identical(shown, played_on(start.value, @notes, next - 1))
+    }
+
+    shown = next_frame(shown, @notes[next].value)
   }
+}
+
+fn next_frame(take dive: Dive, note: Note) -> Dive {
+  var next = dive
+  next.tick()
+  next.arm = note.arm
+  if note.has_shut_lid() { _ = next.shut_lid() }
+  next
+}
+
+// Says whether this is what playing on from the latest whole frame gives.
+spec fn Recording.is_frame(self, shown: Dive, frame: Size) -> Bool {
+  @checkpoints.last_where(kept => kept.ticks <= frame) is some(start)
+    and identical(shown, played_on(start.value, @notes, frame))
+}
+
+spec fn played_on(start: Dive, notes: [Frozen<Note>], frame: Int) -> Dive {
+  if frame <= start.ticks or frame >= notes.size { return start }
+  next_frame(played_on(start, notes, frame - 1), notes[frame].value)
 }

@@ -124,6 +124,9 @@ fn debriefing(edit app: App) {
 }
 
 fn replaying(edit app: App) {
+  // Whatever the keys, the dive that the report tells of is left alone.
+  claim identical(app, App { ..old app, stage: app.stage, selected: app.selected })
+
   if edit app.stage is :replaying(watched) { watch(edit watched) }
   if is_typed('V') or is_typed('Q') or ui.is_pressed(:escape) { app.close_replay() }
 }

@@ -27,7 +27,7 @@ pub spec fn comes_before(first: Moment, second: Moment) -> Bool {
 
 // Returns an animal's moments in order, with a dart before any other in its frame. `listed` has all
 // of the dive's animals, in the list's order.
-pub fn all_of(animal: Id, listed: [Id], notes: [Frozen<Note>]) -> List<Moment> {
+pub fn all_of(animal: Id, listed: [Id], notes: [Note]) -> List<Moment> {
   // Nothing is told twice, or out of turn.
   claim every later in 1..result.size { comes_before(result[later - 1], result[later]) }
 
@@ -66,7 +66,7 @@ pub fn all_of(animal: Id, listed: [Id], notes: [Frozen<Note>]) -> List<Moment> {
   found
 }
 
-fn lid_event(animal: Id, listed: [Id], notes: [Frozen<Note>], frame: Size) -> Event? {
+fn lid_event(animal: Id, listed: [Id], notes: [Note], frame: Size) -> Event? {
   require frame < notes.size
 
   spec lid = notes[frame].lid
@@ -93,7 +93,7 @@ fn lid_event(animal: Id, listed: [Id], notes: [Frozen<Note>], frame: Size) -> Ev
 }
 
 // Says whether these frames are a whole run of chances to catch the animal, and it got away.
-spec fn is_lost_run(animal: Id, notes: [Frozen<Note>], first: Int, length: Int) -> Bool {
+spec fn is_lost_run(animal: Id, notes: [Note], first: Int, length: Int) -> Bool {
   end = first + length
   0 <= first < end < notes.size
     and (every frame in first..end {
@@ -105,15 +105,15 @@ spec fn is_lost_run(animal: Id, notes: [Frozen<Note>], first: Int, length: Int) 
 
 // Returns the length of the run of chances that begins at this frame, if one does and it wasn't
 // taken.
-fn chance_lost_from(animal: Id, notes: [Frozen<Note>], frame: Size) -> Size? {
+fn chance_lost_from(animal: Id, notes: [Note], frame: Size) -> Size? {
   claim if result is some(length) { is_lost_run(animal, notes, frame, length) }
   claim every length: Size {
     if is_lost_run(animal, notes, frame, length) { result == length }
   }
 
-  if not notes[frame].value.could_catch(animal) { return none }
-  if frame > 0 and notes[frame - 1].value.could_catch(animal) { return none }
-  length = notes[frame..].find_where(later => not later.value.could_catch(animal))
+  if not notes[frame].could_catch(animal) { return none }
+  if frame > 0 and notes[frame - 1].could_catch(animal) { return none }
+  length = notes[frame..].find_where(later => not later.could_catch(animal))
     else panic("nothing can be caught in the last frame")
   if notes[frame + length].lid is :sealed(caught, _) and caught == animal { none } else { length }
 }
@@ -129,7 +129,7 @@ fn millimeters_in(centimeters: F64) -> Int {
 }
 
 // A frame's levers drive the tick after it, so the dart's own frame has no part in this.
-fn causes_of_dart(notes: [Frozen<Note>], frame: Size) -> Causes {
+fn causes_of_dart(notes: [Note], frame: Size) -> Causes {
   require frame <= notes.size
 
   spec first = max(frame - 40, 0)
@@ -142,16 +142,16 @@ fn causes_of_dart(notes: [Frozen<Note>], frame: Size) -> Causes {
   recent = notes[..frame].last_items(cause_frames)
   Causes {
     paces: [fastest(recent, :shoulder), fastest(recent, :elbow), fastest(recent, :wrist)],
-    has_shut_lid: recent.any(note => note.value.has_shut_lid()),
+    has_shut_lid: recent.any(note => note.has_shut_lid()),
   }
 }
 
-spec fn is_fastest(pace: Int, notes: [Frozen<Note>], joint: Joint) -> Bool {
+spec fn is_fastest(pace: Int, notes: [Note], joint: Joint) -> Bool {
   (every note in notes { note.arm.motor(joint).lever.abs() <= pace })
     and (pace == 0 or any note in notes { note.arm.motor(joint).lever.abs() == pace })
 }
 
-fn fastest(notes: [Frozen<Note>], joint: Joint) -> Pace {
+fn fastest(notes: [Note], joint: Joint) -> Pace {
   claim is_fastest(result, notes, joint)
 
   var pace: Pace = 0

@@ -33,7 +33,7 @@ fn App.told(edit self) -> List<List<Text>> {
   whole.add(@dive)
   ids = report.entries(@dive).map(entry => entry.animal().id)
   report.entries(@dive).map(
-    entry => all_of(entry.animal().id, ids, whole.notes)
+    entry => all_of(entry.animal().id, ids, whole.notes.value)
       .map(found => "{found.frame}: {gauges.moment_line(entry.animal().species, found)}")
   )
 }
@@ -67,11 +67,11 @@ test "keys in a dart's own frame, or undone before a tick, aren't blamed for it"
 fn causes_with_keys_in(busy: Size) -> Causes {
   var driven = arm.Arm.new()
   for _ in 0..2 { driven.push_lever(:wrist, :clockwise) }
-  notes = List.filled_by(52, frame => Frozen.of(Note {
+  notes = List.filled_by(52, frame => Note {
     darted: [],
     arm: if frame == busy { driven } else { arm.Arm.new() },
     lid: if frame == busy { :missed([]) } else { :idle },
-  }))
+  })
 
   causes_of_dart(notes, 50)
 }

@@ -10,8 +10,11 @@ import ./note { Note }
 const checkpoint_ticks = 100
 
 // The interface copies its state for every key and tick, so what's recorded is frozen, and shared.
+// Adding to `notes` copies them, so the latest wait in `pending` until the next whole frame. A
+// finished recording has none there.
 pub type Recording {
-  pub readonly notes: List<Frozen<Note>> = [],
+  pub readonly notes: Frozen<List<Note>> = Frozen.of([]),
+  pending: List<Note> = [],
   checkpoints: List<Frozen<Dive>> = [],
 }
 
@@ -19,19 +22,20 @@ pub fn Recording.new() -> Recording { Recording {} }
 
 // Adds the next frame, once it can have no more keys: just before a tick, or when the dive is over.
 pub fn Recording.add(edit self, dive: Dive) {
-  require dive.ticks == @notes.size
+  require dive.ticks == @notes.value.size + @pending.size
 
-  @notes.push(Frozen.of(Note.of(dive)))
+  @pending.push(Note.of(dive))
 
   // No note says that the pilot surfaced, so the last frame is kept whole too.
   if dive.ticks % checkpoint_ticks == 0 or dive.ending() is not none {
     @checkpoints.push(Frozen.of(dive))
+    @notes.edit_value(notes => notes.append(replace(edit @pending, [])))
   }
 }
 
 // Turns `shown`, which is any frame of this recording, into the one that's asked for.
 pub fn Recording.seek(self, edit shown: Dive, frame: Size) {
-  require frame < @notes.size
+  require frame < @notes.value.size
 
   // Which frame it came from makes no difference.
   claim if @is_frame(old shown, (old shown).ticks) { @is_frame(shown, frame) }
@@ -40,10 +44,10 @@ pub fn Recording.seek(self, edit shown: Dive, frame: Size) {
   if not (start.ticks <= shown.ticks <= frame) { shown = start.value }
   for next in shown.ticks + 1..frame + 1 {
     invariant if @is_frame(old shown, (old shown).ticks) {
-      identical(shown, played_on(start.value, @notes, next - 1))
+      identical(shown, played_on(start.value, @notes.value, next - 1))
     }
 
-    shown = next_frame(shown, @notes[next].value)
+    shown = next_frame(shown, @notes.value[next])
   }
 }
 
@@ -58,10 +62,10 @@ fn next_frame(take dive: Dive, note: Note) -> Dive {
 // Says whether this is what playing on from the latest whole frame gives.
 spec fn Recording.is_frame(self, shown: Dive, frame: Size) -> Bool {
   @checkpoints.last_where(kept => kept.ticks <= frame) is some(start)
-    and identical(shown, played_on(start.value, @notes, frame))
+    and identical(shown, played_on(start.value, @notes.value, frame))
 }
 
-spec fn played_on(start: Dive, notes: [Frozen<Note>], frame: Int) -> Dive {
+spec fn played_on(start: Dive, notes: [Note], frame: Int) -> Dive {
   if frame <= start.ticks or frame >= notes.size { return start }
-  next_frame(played_on(start, notes, frame - 1), notes[frame].value)
+  next_frame(played_on(start, notes, frame - 1), notes[frame])
 }

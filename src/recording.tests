@@ -9,7 +9,7 @@ test "whichever frame a seek starts from, it gives the whole dive just as it was
   onlooker.Witnessed { app, frames } = onlooker.random_dive(seed, ticks)
   var whole = copy app.recording, shown = copy app.dive, rng = random.new(seed)
   whole.add(app.dive)
-  expect whole.notes.size == frames.size
+  expect whole.notes.value.size == frames.size
 
   last = frames.size - 1
   in_turn = List.filled_by(frames.size, frame => frame)

@@ -38,7 +38,7 @@ pub fn Replay.frame(self) -> Size { @shown.ticks }
 // Returns the followed animal as the list has it, at the end of the dive.
 pub fn Replay.followed(self) -> read Creature { @listed.value[@row].animal() }
 
-fn Replay.last_frame(self) -> Size { @recording.notes.size - 1 }
+fn Replay.last_frame(self) -> Size { @recording.notes.value.size - 1 }
 
 // Returns the moment for the line under the scene, or none if the animal has had none yet.
 pub fn Replay.moment(self) -> Moment? {
@@ -92,6 +92,6 @@ pub fn Replay.follow_next(edit self) { @follow((@row + 1) % @listed.value.size) 
 fn Replay.follow(edit self, row: Size) {
   @row = row
   ids = @listed.value.map(entry => entry.animal().id)
-  @moments = moment.all_of(ids[row], ids, @recording.notes)
+  @moments = moment.all_of(ids[row], ids, @recording.notes.value)
   @reached = count_up_to(@moments, @frame())
 }

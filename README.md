@@ -40,6 +40,27 @@ The dive ends with the specimen list. Up and Down show each animal's map, where 
 that helped, `⇒` is one that spoiled the catch, and `!` is a dart. W shows or hides streaks
 of the water at its fastest.
 
+## The replay
+On the report, V opens a replay of the dive. It follows the selected animal, in brackets, and starts
+at that animal's first moment. A moment is a dart, a miss, a lost chance or a catch, and the line
+under the scene tells of the latest:
+
+    0:12 Glass squid was missed by 3.0 cm.
+    0:12 Glass squid darted after shoulder creep, elbow creep, lid.
+    0:14 Glass squid could have been caught for 1.25 s.
+    0:14 Glass squid was sealed: 60 points.
+
+A dart names what you did in the two seconds before it.
+
+| Key | What it does |
+|-|-|
+| Space | Play, or stop |
+| Left, Right | Move a second, which is 20 frames |
+| Comma, period | Move one frame |
+| Up, Down | Go to the animal's previous or next moment |
+| Tab | Follow the next animal of the list |
+| V, Q or Esc | Go back to the report |
+
 ## What's proved
 - **The catch.** While the dive is on and the lid is open, shutting it catches an animal exactly when
   one is wholly inside, going by that animal's own size and place. A body that's past the glass or
@@ -77,8 +98,24 @@ of the water at its fastest.
   tested.
 - **The battery** runs down with every tick, and the lid doesn't affect it. Once it's flat, nothing
   more is caught and time stops. That the ticks add up to four minutes is only tested.
+- **Watching a replay.** Opening one, and every key or tick in it, leave the dive that the list, the
+  score and the maps are drawn from exactly as it was.
+- **A replay's frames.** A jump from a frame of the recording gives what playing on from the latest
+  saved frame gives, so the way there makes no difference. That this is the dive as it really was is
+  only tested.
+- **The moments.** A dive is recorded as a note for each frame. An animal's moments are in order,
+  with a dart first in its frame. There's exactly one for each of its darts and catches that the
+  notes have, for each miss that's put down to it, and for each whole run of chances that didn't end
+  in its catch, and there are no others. A chance is noted for the very animal that Enter would
+  catch. A dart's causes are worked out as each joint's fastest pace, and any shutting of the lid,
+  in the 40 frames before it. That each frame gets its note, whose miss it was and by how much,
+  which moment is on the line, and the words are only tested.
 
 ## What's only tested
+- The replay. Its frames, its moments and its keys are compared with an onlooker who keeps every
+  frame of random dives, and its screens with those that the pilot saw.
+- The replay's speed and memory, by `slow/whole_dive.py`, which takes five minutes and is run by
+  hand. After a whole dive, the slowest jump took about 25 ms, and the game used about 25 MB.
 - The maps. Each animal's record is compared with an onlooker's log of random dives, and the maps of
   two whole dives are read back a character at a time, at three sizes. The key's distances are
   checked against how far each animal really moved.

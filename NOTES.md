@@ -1,5 +1,11 @@
 # Notes
 
+## Open questions about the spec
+- **What should B do when the jar points at the seabed or the top of the sea, from close by?** The
+  ticket puts the animal 10 cm out from the mouth, which there would break rule 8. We keep the rule,
+  and put it on the same line, but nearer by as few whole centimeters as the rule needs. That can
+  leave it free in the jar's mouth. The alternative is for B to do nothing there.
+
 ## Rules that must always hold
 1. A catch counts only if the animal is wholly inside when the lid shuts, and then it always does.
 2. Each sealed jar holds exactly one animal, and no animal is lost or counted twice.
@@ -20,6 +26,8 @@
 13. However you reach a frame of a replay, it shows the dive just as it was then.
 14. Every dart, miss, lost chance and catch has exactly one moment, and nothing else has any.
 15. Watching a replay never catches anything, or changes the list, the score or a map.
+16. Putting a specimen back changes no other jar.
+17. The score is always the sum of the points in the sealed jars.
 
 ## Other rules
 - An animal's own cell is the 4 cm square that its center is in. Its body is a circle.
@@ -64,6 +72,17 @@
 - The list gives each catch's time from the start of the dive, rounded down to a second.
 - Nothing is saved between dives.
 
+## Putting back
+- B empties the latest sealed jar. It does nothing when there's none, while the lid is opening after
+  a catch or a miss, during a pause, or outside a dive.
+- The animal is at once in the sea, with its center 10 cm straight out from the middle of the mouth,
+  or nearer where rule 8 needs that. It's drifting, even if it was sealed in mid-dart.
+- It stirs no water, takes no time, moves nothing else, and has no message or moment.
+- The animal keeps its darts and its map, and both carry on. The move out of the jar adds nothing to
+  the map or its key.
+- Unless it's caught again, the report treats it as not caught, and lists it where it would have
+  been if it had never been sealed. A later catch has its own time, silt and points.
+
 ## The replay
 - Frame N is the dive after N ticks and any keys pressed before the next. The last frame is the dive
   as it ended, so its glass is never green. Pauses leave no trace.
@@ -87,4 +106,5 @@
 - A lost chance is at the first of an unbroken run of frames in which Enter would have caught that
   animal, unless the run ends in its catch. The last frame is in no run. Of two animals that are
   wholly inside, only the deeper has the chance.
-- A moment's time rounds down, and a catch's points are the list's.
+- A moment's time rounds down. A catch keeps its moment, with the points that it earned then, even
+  if its specimen is put back.

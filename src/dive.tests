@@ -1,5 +1,6 @@
 import ./arm { Joint }
 import ./autopilot
+import ./onlooker
 
 fn Dive.run(edit self, seconds: Int) {
   for _ in 0..seconds * sea.ticks_per_second { @tick() }
@@ -399,4 +400,49 @@ test "random keys never squeeze an animal into the glass, or more than 3 cm past
   }
 
   expect hard_squeezes >= 10
+}
+
+// Seals a new animal, and waits for the lid to open.
+fn Dive.collect(edit self, species: Species) {
+  @place(species, vec(8.0, 0.0))
+  expect @shut_lid() == :caught(species)
+  for _ in 0..lid_ticks { @tick() }
+}
+
+test "putting back empties only the latest jar, and leaves all else in the sea as it was" {
+  var dive = Dive.new(1)
+  for species in [Species.salp, :glass_squid, :moon_jelly, :sea_angel] { dive.collect(species) }
+  for _ in 0..3 { dive.arm.push_lever(:wrist, :anticlockwise) }
+  for _ in 0..8 { dive.tick() }
+  for score in [90, 80, 20, 0] {
+    before = copy dive
+    latest = before.specimens[before.specimens.size - 1].animal
+    dive.put_back()
+    expect dive.score() == score and dive.specimens == before.specimens[..before.specimens.size - 1]
+    expect dive.free[..7] + dive.free[8..] == before.free
+    expect dive.free[7] == Creature { ..latest, position: dive.free[7].position }
+    expect (dive.in_jar_frame()[7] - vec(29.0, 0.0)).length() < 1e-9
+    expect onlooker.is_same(Dive { ..dive, free: before.free, specimens: before.specimens }, before)
+  }
+}
+
+fn Dive.ignores_put_back(self) -> Bool {
+  var trial = copy self
+  trial.put_back()
+  onlooker.is_same(trial, self)
+}
+
+test "nothing is put back from empty jars, while the lid opens after a miss, or after the dive" {
+  var dive = Dive.new(1)
+  expect dive.ignores_put_back()
+  dive.collect(:salp)
+  expect dive.shut_lid() == :missed
+  for _ in 0..lid_ticks {
+    expect dive.ignores_put_back()
+    dive.tick()
+  }
+
+  expect not dive.ignores_put_back()
+  if each(false, true) { dive.surface() } else { dive.ticks = battery_ticks }
+  expect dive.ignores_put_back()
 }

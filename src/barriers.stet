@@ -8,6 +8,9 @@ import ./sea { Vec, vec }
 // is always in the sea, and has a cell of its own.
 const edge_give = 3.0
 
+// A specimen is put back with its center this many centimeters out from the mouth.
+const release_distance = 10
+
 // Returns the nearest place to `center` where all of the body is in the sea.
 pub fn within_sea(species: Species, center: Vec) -> Vec {
   margin = vec(species.radius, species.radius)
@@ -32,6 +35,17 @@ pub proof fn center_stays_in_sea(species: Species, center: Vec) {
   require is_in_bounds(species, center)
 
   claim 0.0 <= center.x < sea.width and 0.0 <= center.y < sea.height
+}
+
+// Returns where a specimen is put back. If an edge leaves it no room there, it comes nearer along
+// the jar's middle line, and not straight off the edge, which could put it in the glass.
+pub fn release_point(species: Species, at: Jar) -> Vec {
+  for nearer in 0..20 {
+    center = at.to_sea(vec(jar.depth + F64(release_distance - nearer), 0.0))
+    if has_room(species, center) { return center }
+  }
+
+  panic("wherever the arm holds the jar, there's room at its middle")
 }
 
 // Says whether this move of the jar would press the animal further than an edge gives.

@@ -31,9 +31,6 @@ pub const lid_ticks = 30
 const squirt_speed = 9.0
 const squirt_ticks = 5
 
-// A specimen is put back with its center this many centimeters out from the mouth.
-const release_distance = 10
-
 // A sealed jar. `ticks` is when in the dive its lid shut, and `jar` is where.
 pub data Specimen { animal: Creature, jar: Jar, ticks: Size, is_silty: Bool }
 
@@ -273,7 +270,7 @@ pub fn Dive.shut_lid(edit self) -> Snap {
 pub fn Dive.put_back(edit self) {
   if not @can_shut_lid() { return }
   sealed = @specimens.pop() else return
-  position = @arm.pose().jar.to_sea(vec(jar.depth + F64(release_distance), 0.0))
+  position = barriers.release_point(sealed.animal.species, @arm.pose().jar)
 
   // The report lists the free animals in this order, which is that of their ids.
   index = @free.find_where(other => other.id > sealed.animal.id) else @free.size

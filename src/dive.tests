@@ -446,3 +446,51 @@ test "nothing is put back from empty jars, while the lid opens after a miss, or 
   if each(false, true) { dive.surface() } else { dive.ticks = battery_ticks }
   expect dive.ignores_put_back()
 }
+
+test "a specimen is put back nearer if 10 cm out is too far into the seabed, or above the sea" {
+  // The jar points straight down or straight up, and the last has just enough room.
+  (held, height) = each(
+    (Arm.new(0.0, -140.0, -40.0), 3.91),
+    (Arm.new(10.0, -10.0, 0.0), 72.62),
+    (Arm.new(0.0, -106.0, -74.0), 3.21),
+  )
+
+  var dive = empty_sea(held)
+  dive.collect(:moon_jelly)
+  dive.put_back()
+  expect dive.specimens.is_empty()
+  expect (dive.free[0].position - vec(held.pose().jar.base.x, height)).length() < 0.01
+}
+
+// Returns arms at even steps from end stop to end stop, apart from those that the seabed rules out.
+fn reachable_arms() -> List<Arm> {
+  var arms = List<Arm>()
+  for shoulder in -100..=100 by 20 {
+    for elbow in -155..=155 by 31 {
+      for wrist in -135..=135 by 15 { arms.push(Arm.new(F64(shoulder), F64(elbow), F64(wrist))) }
+    }
+  }
+
+  arms.filter(held => held.pose().jar.corners().all(corner => corner.y >= 0.0))
+}
+
+test "wherever the jar is, a specimen is put back as far out as has room, and clear of the glass" {
+  var stocked = empty_sea(), shortened = 0
+  stocked.collect(each(Species.all))
+  for held in reachable_arms() {
+    var dive = Dive { ..stocked, arm: held }
+    dive.put_back()
+    (animal, local) = (dive.free[0], dive.in_jar_frame()[0])
+    expect local.y.abs() < 1e-9 and past_edge(animal) <= 3.0 and dive.is_clear_of_glass(animal)
+    expect not dive.would_catch()
+    if local.x.is_near(29.0, 1e-9) { continue }
+
+    shortened += 1
+    further = Creature { ..animal, position: animal.position + held.pose().jar.facing }
+    expect local.x < 29.0 and past_edge(further) > 3.0
+    dive.tick()
+    expect past_edge(dive.free[0]) <= 3.0 and dive.is_clear_of_glass(dive.free[0])
+  }
+
+  expect shortened >= 100
+}

@@ -15,6 +15,7 @@ const approach: Script = [(0, "sd"), (140, "f"), (190, "d")]
 fn App.type_keys(edit self, keys: Str) {
   for key in keys.chars {
     if key == '\r' { @shut_lid() }
+    if key == 'b' { @dive.put_back() }
     if key == ' ' { @dive.arm.stop() }
     if "asdfjk".char_list().find(key) is some(index) {
       @dive.arm.push_lever(Joint.all[index / 2], Turn.all[index % 2])
@@ -70,6 +71,7 @@ fn causes_with_keys_in(busy: Size) -> Causes {
   notes = List.filled_by(52, frame => Note {
     darted: [],
     arm: if frame == busy { driven } else { arm.Arm.new() },
+    kept: 0,
     lid: if frame == busy { :missed([]) } else { :idle },
   })
 
@@ -189,4 +191,25 @@ test "only the deeper of two has the chance, and it's lost if the other is then 
     ["10: 0:00 Sea angel was sealed: 40 points."],
     ["0: 0:00 Salp could have been caught for 0.50 s."],
   ]
+}
+
+test "a catch keeps its moment when it's put back, and a second catch or chance has its own" {
+  set_time_limit(120s)
+  undone: Script = approach + [(290, "\r "), (320, "b")]
+  first = "290: 0:14 Glass squid was sealed: 60 points."
+  expect told_at_site_1(undone, 320) == only_in_row(1, [first])
+  expect told_at_site_1(undone + [(1100, "\r")], 1200)[0]
+    == [first, "1100: 0:55 Glass squid was sealed: 60 points."]
+  expect told_at_site_1(undone, 1200)[1]
+    == [first, "1032: 0:51 Glass squid could have been caught for 8.40 s."]
+}
+
+test "an animal can be missed in the very frame that it's put back" {
+  var app = App { site: 1, dive: empty_sea() }
+  add_animal(edit app.dive, :moon_jelly, vec(9.0, 0.0))
+  app.shut_lid()
+  app.run_to(30)
+  app.type_keys("b\r")
+  expect app.told()
+    == [["0: 0:00 Moon jelly was sealed: 10 points.", "30: 0:01 Moon jelly was missed by 16.0 cm."]]
 }

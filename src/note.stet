@@ -12,11 +12,13 @@ pub data Gap { animal: Id, length: F64 }
 pub type Lid = idle | could_catch(Id) | missed(List<Gap>) | sealed(animal: Id, points: Int)
 
 // `darted` has the animals whose darts began in the tick that led to this frame. `arm` has the
-// levers as the frame's keys left them.
-pub data Note { darted: List<Id>, arm: Arm, lid: Lid }
+// levers as the frame's keys left them. `kept` counts the specimens from earlier frames that are
+// still in their jars.
+pub data Note { darted: List<Id>, arm: Arm, kept: Size, lid: Lid }
 
 pub fn Note.of(dive: Dive) -> Note {
-  Note { darted: darted_in(dive), arm: dive.arm, lid: lid_in(dive) }
+  kept = dive.specimens.count(sealed => sealed.ticks < dive.ticks)
+  Note { darted: darted_in(dive), arm: dive.arm, kept, lid: lid_in(dive) }
 }
 
 pub fn Note.has_shut_lid(self) -> Bool { @lid is :missed(_) | :sealed(_, _) }

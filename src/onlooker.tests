@@ -31,8 +31,17 @@ fn fumble(edit app: App, edit rng: Rng, haste: F64) {
   if rng.chance(if is_flustered { 0.3 } else { 0.03 }) { app.shut_lid() }
 }
 
+// Presses B, often more than once, and often with an Enter just after.
+fn regret(edit app: App, edit rng: Rng) {
+  if not rng.chance(0.02 * F64(app.dive.specimens.size.pow(2))) { return }
+  for _ in 0..=rng.below(3) {
+    app.dive.put_back()
+    if rng.chance(0.3) { app.shut_lid() }
+  }
+}
+
 // Plays random keys, and surfaces after `ticks` unless the jars fill.
-pub fn random_dive(seed: Int, ticks: Size) -> Witnessed {
+pub fn random_dive(seed: Int, ticks: Size, puts_back: Bool) -> Witnessed {
   var rng = random.new(seed), frames = List<Dive>()
   var app = crowded(edit rng)
   haste = 0.02 + 0.2 * rng.float()
@@ -45,6 +54,7 @@ pub fn random_dive(seed: Int, ticks: Size) -> Witnessed {
     }
 
     if 80 <= app.dive.ticks < 150 { app.dive.arm.stop() } else { fumble(edit app, edit rng, haste) }
+    if puts_back { regret(edit app, edit rng) }
     if app.dive.ticks == ticks {
       app.surface()
     } else {

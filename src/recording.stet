@@ -55,6 +55,9 @@ fn next_frame(take dive: Dive, note: Note) -> Dive {
   var next = dive
   next.tick()
   next.arm = note.arm
+
+  // Nothing can be put back while the lid opens, so within a frame, the lid always comes last.
+  for _ in note.kept..next.specimens.size { next.put_back() }
   if note.has_shut_lid() { _ = next.shut_lid() }
   next
 }

@@ -84,10 +84,12 @@ fn due_moments(frames: [Dive], listed: [Entry], row: Size) -> List<Told> {
       }
     }
 
-    is_miss = lid_shut_in(frames, frame)
-      and dive.specimens.size == if frame == 0 { 0 } else { frames[frame - 1].specimens.size }
+    newly_sealed = dive.specimens.first_where(
+      sealed => frame == 0 or not is_sealed(frames[frame - 1], sealed.animal.id)
+    )
+    is_miss = lid_shut_in(frames, frame) and newly_sealed is none
     if is_miss and due_miss(dive, listed, id) is some(miss) { due.push((frame, miss)) }
-    if listed[row] is :sealed(caught) and caught.ticks == frame {
+    if newly_sealed is some(caught) and caught.animal.id == id {
       due.push((frame, "was sealed: {caught.points()} points"))
     }
   }
@@ -105,8 +107,8 @@ test "Down visits every dart, miss, lost chance and catch once, and nothing else
   kinds: List<Text> = [
     "in an eddy", "creep", "sweep", "rush", ", lid", "missed", "could have", "sealed",
   ]
-  for seed in 0..10 {
-    Witnessed { app, frames } = onlooker.random_dive(seed, 200)
+  for seed in 0..18 {
+    Witnessed { app, frames } = onlooker.random_dive(seed, 200, puts_back: seed >= 10)
     listed = report.entries(app.dive)
     for row in 0..listed.size {
       due = due_moments(frames, listed, row)
@@ -120,18 +122,19 @@ test "Down visits every dart, miss, lost chance and catch once, and nothing else
       expect visited == due
       for index, told in due {
         met.extend(kinds.filter(kind => told.1.contains(kind)))
+        if told.1.contains("sealed") and listed[row] is :free(_) { met.add("put back") }
         if index > 0 and due[index - 1].0 == told.0 { met.add("two in a frame") }
       }
     }
   }
 
-  expect met == Set<Text>.of(kinds + ["two in a frame"])
+  expect met == Set<Text>.of(kinds + ["put back", "two in a frame"])
 }
 
 test "whatever the keys, the frame is as it was, and the line has its latest moment or the chosen one" {
   set_time_limit(120s)
   seed = each(10..14)
-  Witnessed { app, frames } = onlooker.random_dive(seed, 220)
+  Witnessed { app, frames } = onlooker.random_dive(seed, 220, puts_back: each(false, true))
   listed = report.entries(app.dive)
   due = List.filled_by(listed.size, row => due_moments(frames, listed, row))
   var rng = random.new(seed), watched = Replay.new(app.recording, app.dive, 0)

@@ -24,7 +24,7 @@ const controls = [
   "D F  elbow         one clockwise. Tap once to creep, twice to sweep and three",
   "J K  wrist         times to rush. It turns until you tap the other key.",
   "",
-  "Space  stop the whole arm        Enter  shut the lid        P  pause",
+  "Space  stop the arm   Enter  shut the lid   B  put last catch back   P  pause",
 ]
 
 table temperament(species: Species) -> Str {

@@ -59,7 +59,7 @@ fn cockpit(app: App) {
   ui.canvas((edit frame) => scene.draw(edit frame, app.dive))
   line((edit frame) => gauges.draw_notice(edit frame, notice.of(app)))
   line((edit frame) => gauges.draw_levers(edit frame, app.dive.arm))
-  hint("Tap again for faster    Space stops the arm    Enter shuts the lid    P pauses")
+  hint("Tap again for faster   Space stops   Enter shuts lid   B puts back   P pauses")
 }
 
 fn diving(edit app: App) {
@@ -73,6 +73,7 @@ fn diving(edit app: App) {
 
   if is_typed(' ') { app.dive.arm.stop() }
   if ui.is_pressed(:enter) { app.shut_lid() }
+  if is_typed('B') { app.dive.put_back() }
 
   // Q is next to the shoulder's keys, so it mustn't end a dive by itself.
   if is_typed('P') or is_typed('Q') or ui.is_pressed(:escape) { app.stage = :paused }

@@ -120,7 +120,9 @@ test "the briefing names each species and costs no battery" {
 test "no keys or terminal size can break a screen" (keys: List<u8>, wider: u8, taller: u8) {
   var game = Game { app: App.new(1) }
   game.session.resize((78 + Int(wider % 64), 22 + Int(taller % 32)))
-  choices = ["a", "s", "d", "f", "j", "k", " ", "\r", "p", "e", "r", "n", "w", "\x1b[B", "\x1b[F"]
+  choices = [
+    "a", "s", "d", "f", "j", "k", " ", "\r", "p", "e", "r", "n", "w", "b", "\x1b[B", "\x1b[F",
+  ]
   for key in keys.first_items(12) {
     expect not game.press(choices[key % choices.size]).is_blank()
     game.session.advance(tick)
@@ -367,14 +369,19 @@ fn Game.run_to(edit self, ticks: Size) {
   while @app.dive.ticks < ticks { @app.tick() }
 }
 
-// Plays the dive that has begun, and ends it after `end` ticks.
-fn Game.play(edit self, script: Script, end: Size) {
+// Plays the dive that has begun, as far as `end` ticks.
+fn Game.play_to(edit self, script: Script, end: Size) {
   for (ticks, keys) in script {
     @run_to(ticks)
     _ = @press(keys)
   }
 
   @run_to(end)
+}
+
+// Plays the dive that has begun, and ends it after `end` ticks.
+fn Game.play(edit self, script: Script, end: Size) {
+  @play_to(script, end)
   expect @press("pe").contains("You surfaced early.")
 }
 
@@ -473,7 +480,7 @@ test "no key in a replay works the arm or the lid, and the report comes back as 
   before = game.frame().runs()
   expect game.frame_after("v,") == 289
   inside = game.frame().runs()
-  for key in "\rasdfjkpernw".chars {
+  for key in "\rasdfjkpernwb".chars {
     _ = game.press("{key}")
     expect game.frame().runs() == inside
   }
@@ -655,11 +662,159 @@ test "no keys or terminal size can break a replay, or change the report" (
   game.session.resize((80 + Int(wider % 64), 24 + Int(taller % 32)))
   (before, ended) = (game.screen(), copy game.app.dive)
   _ = game.press("v")
-  choices = [" ", ",", ".", left, right, up, down, "\t", "\r", "a", "r", "w"]
+  choices = [" ", ",", ".", left, right, up, down, "\t", "\r", "a", "r", "w", "b"]
   for key in keys.first_items(12) {
     expect game.press(choices[key % choices.size]).contains("Replay:")
     game.session.advance(tick)
   }
 
   expect game.press("v\x1b[H") == before and onlooker.is_same(game.app.dive, ended)
+}
+
+test "the briefing and the dive's bottom line give B, and all of each fits" {
+  var game = Game { app: App.new(1) }
+  expect game.screen().lines()[21]
+    == "  Space  stop the arm   Enter  shut the lid   B  put last catch back   P  pause"
+  expect game.press("b\r").lines()[23]
+    == " Tap again for faster   Space stops   Enter shuts lid   B puts back   P pauses"
+}
+
+const squid_catch: Script = approach + [(290, "\r ")]
+
+const no_jars = "[ ][ ][ ][ ][ ]    Score 0"
+const squid_jar = "[*][ ][ ][ ][ ]    Score 60"
+
+fn Game.jars_after(edit self, keys: Str) -> Text {
+  copy @press(keys).lines()[0].cut_text("Jars ").1 else panic("the jars are on the top line")
+}
+
+fn Game.listed(edit self) -> List<Text> {
+  @screen()
+    .lines()[2..]
+    .split_where(row => not row.starts_with("│"))[0]
+    .map(row => copy row.split_text("│").list()[1].trim())
+}
+
+const none_caught: List<Text> = [
+  "- Comb jelly  not caught",
+  "- Glass squid not caught",
+  "- Moon jelly  not caught",
+  "- Sea angel   not caught",
+  "- Moon jelly  not caught",
+  "- Comb jelly  not caught",
+  "- Salp        not caught",
+]
+
+test "once the lid is open, B puts the specimen back, with no message, and it's listed as before" {
+  var game = Game {}
+  game.play_to(squid_catch, 319)
+  expect game.jars_after("b") == squid_jar
+  game.run_to(320)
+  expect game.jars_after("") == squid_jar
+  expect game.jars_after(each("b", "B")) == no_jars and is_gauge(game.notice_line())
+  squid = game.app.dive.free[1].position
+  expect (squid.x.to_fixed(1), squid.y.to_fixed(1)) == ("132.8", "55.1")
+  game.play([], 400)
+  expect game.screen().contains(": 0 specimens, 0 points.") and game.listed() == none_caught
+}
+
+test "an animal that's caught again is listed once, and the replay has both catches" {
+  var game = played(squid_catch + [(320, "b"), (1100, "\r")], 1200)
+  expect game.listed() == ["1 Glass squid 0:55 60 clear"] + none_caught[..1] + none_caught[2..]
+  first = "0:14 Glass squid was sealed: 60 points."
+  expect game.told_after("v") == (290, first)
+  expect game.told_after(right + ".".repeat(9)) == (319, first)
+  expect game.jars_after("") == squid_jar and game.bracket() is none
+  expect game.told_after(".") == (320, first)
+  expect game.jars_after("") == no_jars and game.bracket() is not none
+  for _ in 0..2 {
+    expect game.told_after(down) == (1100, "0:55 Glass squid was sealed: 60 points.")
+  }
+}
+
+test "each B puts back the latest specimen that's left" {
+  set_time_limit(120s)
+  var game = Game {}
+  game.play_to(squid_catch + [(1700, "\r")], 1740)
+  expect game.jars_after("") == "[*][*][ ][ ][ ]    Score 90"
+  expect game.app.dive.specimens.map(sealed => sealed.animal.id) == [1, 0]
+  if each(false, true) {
+    expect game.jars_after("b") == squid_jar
+    game.play([], 1760)
+    expect game.listed() == ["1 Glass squid 0:14 60 clear"] + none_caught[..1] + none_caught[2..]
+  } else {
+    expect game.jars_after("bbb") == no_jars
+    expect game.app.dive.free[0].position == game.app.dive.free[1].position
+    game.play([], 1760)
+    expect game.listed() == none_caught
+  }
+}
+
+test "an animal that was sealed in mid-dart is put back drifting, and keeps that dart" {
+  var game = Game {}
+  game.play_to(approach + [(300, "aaa"), (305, "\r "), (400, "b")], 400)
+  for ticks in 401..=420 {
+    start = game.app.dive.free[1].position
+    game.run_to(ticks)
+    squid = game.app.dive.free[1]
+    drift = game.app.dive.flow_at(start).velocity / 20.0
+    expect squid.motion is :drifting and (squid.position - start - drift).length() < 1e-9
+  }
+
+  screen = game.press("pe" + down)
+  expect screen.contains("round the glass squid") and screen.contains("! darted 1 time ")
+
+  // One is the key's.
+  expect screen.count("!") == 2
+  expect game.told_after("v") == (305, "0:15 Glass squid darted after shoulder sweep, elbow creep.")
+  for _ in 0..2 {
+    expect game.told_after(down) == (305, "0:15 Glass squid was sealed: 60 points.")
+  }
+}
+
+test "B does nothing with no specimen, in a pause, on the report or in a replay" {
+  var game = Game {}
+  start = game.screen()
+  expect game.press("b") == start and onlooker.is_same(game.app.dive, Dive.new(1))
+  game.play_to(squid_catch, 400)
+  for keys in ["p", "e", "v", right.repeat(3), "v"] {
+    before = game.press(keys)
+    expect game.press("b") == before
+  }
+
+  expect game.screen().contains(": 1 specimen, 60 points.")
+  expect game.listed()[0] == "1 Glass squid 0:14 60 clear"
+}
+
+test "a second catch has its own silt and points, and the first one's moment keeps its own" {
+  var game = playing(dive.empty_sea())
+  dive.add_animal(edit game.app.dive, :glass_squid, sea.vec(9.0, 0.0))
+  dive.add_silt(edit game.app.dive, sea.vec(9.0, 0.0))
+  expect game.jars_after("\r") == "[*][ ][ ][ ][ ]    Score 30"
+  game.run_to(60)
+  expect game.jars_after("b") == no_jars
+  game.run_to(600)
+  dive.move_to(edit game.app.dive, 0, sea.vec(9.0, 0.0))
+  expect game.jars_after("\r") == squid_jar
+  game.play([], 610)
+  expect game.listed() == ["1 Glass squid 0:30 60 clear"]
+  expect game.told_after("v") == (0, "0:00 Glass squid was sealed: 30 points.")
+  expect game.told_after(down) == (600, "0:30 Glass squid was sealed: 60 points.")
+}
+
+test "the fifth catch is final, however often B is pressed" {
+  var game = playing(dive.empty_sea())
+  for index, species in creature.Species.all {
+    game.run_to(30 * index)
+    dive.add_animal(edit game.app.dive, species, sea.vec(9.0, 0.0))
+    _ = game.press("\r")
+  }
+
+  for _ in 0..30 {
+    expect game.jars_after("b") == "[*][*][*][*][*]    Score 160"
+    game.session.advance(tick)
+  }
+
+  expect game.press("b").contains("Every jar is full! Site 1: 5 specimens, 160 points.")
+  expect game.app.dive.ticks == 150
 }

@@ -32,7 +32,8 @@ fn main() {
   terminal.add("\ra".bytes)
   wait_for(terminal, edit screen, "--<|--- S creep")
   wait_for(terminal, edit screen, "3:59")
-  terminal.add("pe".bytes)
+  wait_for(terminal, edit screen, "B puts back")
+  terminal.add("bpe".bytes)
   wait_for(terminal, edit screen, "0 specimens")
   terminal.add("v\x1b[D\x1b[D".bytes)
   wait_for(terminal, edit screen, "4:00")

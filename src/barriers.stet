@@ -40,6 +40,12 @@ pub proof fn center_stays_in_sea(species: Species, center: Vec) {
 // Returns where a specimen is put back. If an edge leaves it no room there, it comes nearer along
 // the jar's middle line, and not straight off the edge, which could put it in the glass.
 pub fn release_point(species: Species, at: Jar) -> Vec {
+  claim is_in_bounds(species, result)
+
+  // It's 10 cm past the mouth whenever that's in bounds.
+  spec usual = at.to_sea(vec(jar.depth + 10.0, 0.0))
+  claim if is_in_bounds(species, usual) { identical(result, usual) }
+
   for nearer in 0..20 {
     center = at.to_sea(vec(jar.depth + F64(release_distance - nearer), 0.0))
     if has_room(species, center) { return center }

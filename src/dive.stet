@@ -59,6 +59,10 @@ pub type Dive {
   // No sealed jar has any of its animal sticking out.
   claim every sealed in @specimens { fits(sealed.animal, sealed.jar) }
   claim every animal in @free { is_in_bounds(animal.species, animal.position) }
+  // Whatever is caught or put back, the free animals are in the order that they began in.
+  claim every later in 0..@free.size {
+    every earlier in 0..later { @free[earlier].id <= @free[later].id }
+  }
   // The report counts as many darts as its map is given to mark.
   claim every animal in @free { animal.track.darts.size == animal.darts }
   claim every sealed in @specimens { sealed.animal.track.darts.size == sealed.animal.darts }
@@ -134,7 +138,12 @@ pub fn Dive.surface(edit self) {
   @has_surfaced = true
 }
 
-pub fn Dive.score(self) -> Int { @specimens.sum(sealed => sealed.points()) }
+pub fn Dive.score(self) -> Int {
+  claim result
+    == @specimens.sum(sealed => sealed.animal.species.points / if sealed.is_silty { 2 } else { 1 })
+
+  @specimens.sum(sealed => sealed.points())
+}
 
 pub fn Specimen.points(self) -> Int {
   if @is_silty { @animal.species.points / 2 } else { @animal.species.points }
@@ -268,6 +277,33 @@ pub fn Dive.shut_lid(edit self) -> Snap {
 
 // Returns the latest specimen to the sea, if there is one, the dive is on and the lid is open.
 pub fn Dive.put_back(edit self) {
+  spec is_allowed = old @lid_wait == 0 and (old self).ending() is none
+  spec jars = old @specimens
+  claim if not is_allowed or jars.is_empty() { identical(self, old self) }
+
+  // The fifth catch is final.
+  claim if jars.size == jar_count { identical(self, old self) }
+
+  // It empties the latest jar and no other, and takes off just the points that it earned.
+  claim if is_allowed and jars.last() is some(latest) {
+    identical(@specimens[..], jars[..jars.size - 1])
+      and @score() == (old self).score() - latest.points()
+  }
+
+  // That animal joins the others, which stay as they were. It's drifting, and has all that it had.
+  claim if is_allowed and jars.last() is some(latest) {
+    @free.size == (old @free).size + 1 and any row in 0..@free.size {
+      identical(@free[..row] + @free[row + 1..], old @free) and identical(@free[row], Creature {
+        ..latest.animal,
+        position: barriers.release_point(latest.animal.species, (old @arm).pose().jar),
+        motion: :drifting,
+      })
+    }
+  }
+
+  // It stirs no water, takes no time, and leaves the arm and the lid alone.
+  claim identical(self, Dive { ..old self, free: @free, specimens: @specimens })
+
   if not @can_shut_lid() { return }
   sealed = @specimens.pop() else return
   position = barriers.release_point(sealed.animal.species, @arm.pose().jar)

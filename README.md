@@ -20,6 +20,7 @@ link, the whole game slows down, battery and all, and skips nothing.
 | J, K | The same for the wrist |
 | Space | Stop the whole arm |
 | Enter | Shut the lid |
+| B | Put the latest specimen back |
 | P, Q or Esc | Pause, and then E ends the dive early |
 
 Tap a joint's key once to creep, twice to sweep and three times to rush. The joint keeps turning
@@ -36,6 +37,10 @@ and the line under the scene tells you to back away.
 A miss costs no jar, but the lid takes 1.5 seconds to open again. It isn't solid while it opens, so
 an animal can drift through it.
 
+Once the lid is open, B frees your latest jar for something better, and takes its points off the
+score. The animal drifts on from 10 cm in front of the mouth, or nearer if the seabed or the top of
+the sea is in the way, and you can catch it again. The fifth catch ends the dive, so it's final.
+
 The dive ends with the specimen list. Up and Down show each animal's map, where `→` is a current
 that helped, `⇒` is one that spoiled the catch, and `!` is a dart. W shows or hides streaks
 of the water at its fastest.
@@ -50,7 +55,8 @@ under the scene tells of the latest:
     0:14 Glass squid could have been caught for 1.25 s.
     0:14 Glass squid was sealed: 60 points.
 
-A dart names what you did in the two seconds before it.
+A dart names what you did in the two seconds before it. A catch keeps its moment even if you put it
+back.
 
 | Key | What it does |
 |-|-|
@@ -69,14 +75,22 @@ A dart names what you did in the two seconds before it.
 - **One to a jar.** A catch moves exactly one animal, which was wholly inside, from the sea to a jar
   of its own. A miss, the passing of time and ending the dive early never add, lose or swap a
   species, or change a sealed jar. There are never more than five specimens.
+- **Putting back.** While the dive is on and the lid is open, it empties the latest jar and changes
+  no other. That animal joins the free ones, drifting, with its darts and its map, and nothing else
+  in the dive changes. It's 10 cm out from the mouth whenever that leaves it no more than 3 cm past
+  an edge. At any other time, or with no specimens or five, nothing happens. Where it goes beside an
+  edge, and that B does this only while you're diving, are only tested.
+- **The score** is the sum of the sealed jars' points, each halved if it's silty, so putting one
+  back takes off just what it earned. Drawing it is only tested.
 - **Drifting and darting.** In every tick, each drifting animal darts exactly when the change in its
   own cell's water exceeds its species' tolerance. Its cell is the 4 cm square that its center is in.
   If it's found to be clear of the jar and the edges, it moves exactly with that water. Every dart
   runs down. Working out a cell's flow and change, whether the glass is in the way, and where an
   animal slides or darts to are only tested.
 - **The sea's edges.** No part of a free animal is ever more than 3 cm past an edge, so its center
-  is always in the sea. That it starts within that bound is checked as each dive begins. That the
-  arm stops in time to keep the glass out of it, and can then back off, is only tested.
+  is always in the sea. That it starts within that bound is checked as each dive begins, and each
+  time that it's put back. That there's always room to put it back, and that the arm stops in time
+  to keep the glass out of it and can then back off, are only tested.
 - **The prompt.** The game chooses "Wholly inside. Press Enter!" exactly when the dive is being
   played and shutting the lid would fill a jar. Drawing those words, and that Enter is what shuts
   the lid, are only tested.
@@ -87,10 +101,10 @@ A dart names what you did in the two seconds before it.
 - **The alarm.** An animal's reading is the change in its own cell as a share of its own tolerance,
   to within rounding, for any change up to 10 km a second. Choosing the nearest animal and drawing
   the bar are only tested.
-- **The list.** It has an entry for each animal, with the specimens first and in order. A jar records
-  when and where its lid shut and whether its animal was in silt, and its line says "silty" or
-  "clear" to match. Finding the silt, and the names, times and points that are printed, are only
-  tested.
+- **The list.** It has an entry for each animal, with the specimens first and in order. The rest are
+  in the order that they began in, even if they were put back. A jar records when and where its lid
+  shut and whether its animal was in silt, and its line says "silty" or "clear" to match. Finding
+  the silt, and the names, times and points that are printed, are only tested.
 - **The darts on a map.** Each dart is recorded once, where it began, and the animal's count of darts
   agrees with that record. The record always blames the animal's own cell, and blames a cell only if
   its own change exceeded that animal's tolerance as a dart began. That it's the eight cells round
@@ -122,7 +136,7 @@ A dart names what you did in the two seconds before it.
 - That a catch's listed time and the battery's clock add up to 4:00, which is tried in every tick of
   a dive.
 - That the glass never overlaps an animal, and that the mouth is the only way into the jar.
-- The water and the silt, the arm's movement and end stops, the score, the screens and the keys.
+- The water and the silt, the arm's movement and end stops, the screens and the keys.
 - The balance of the game: a creep catches every species, a rush frightens every one, and a patient
   autopilot does better than a hasty one.
 

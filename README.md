@@ -68,62 +68,57 @@ back.
 | V, Q or Esc | Go back to the report |
 
 ## What's proved
+These rules are about what the game decides. They all rest on three things that are only tested:
+where the arm holds the jar, how the water flows and changes, and that the keys, the pause and the
+screens pass on those decisions truly.
+
 - **The catch.** While the dive is on and the lid is open, shutting it catches an animal exactly when
   one is wholly inside, going by that animal's own size and place. A body that's past the glass or
-  the mouth never counts as inside, and one with room all round always does. Working out where the
-  arm holds the jar, and that the lid opens again, are only tested.
+  the mouth never counts as inside, and one with room all round always does. That the lid opens
+  again is only tested.
 - **One to a jar.** A catch moves exactly one animal, which was wholly inside, from the sea to a jar
   of its own. A miss, the passing of time and ending the dive early never add, lose or swap a
   species, or change a sealed jar. There are never more than five specimens.
-- **Putting back.** While the dive is on and the lid is open, it empties the latest jar and changes
-  no other. That animal joins the free ones, drifting, with its darts and its map, and nothing else
-  in the dive changes. It's 10 cm out from the mouth whenever that leaves it no more than 3 cm past
-  an edge. At any other time, or with no specimens or five, nothing happens. Where it goes beside an
-  edge, and that B does this only while you're diving, are only tested.
+- **Putting back** empties the latest jar and changes no other. That animal is free again, drifting,
+  with its darts and its map, and nothing else in the dive changes. Nothing is put back while the
+  lid is opening, after the fifth catch or once the dive is over. The animal goes 10 cm out from the
+  mouth, unless that's more than 3 cm past an edge. Where it goes then is only tested, and it may
+  not get out of the jar.
 - **The score** is the sum of the sealed jars' points, each halved if it's silty, so putting one
-  back takes off just what it earned. Drawing it is only tested.
+  back takes off just what it earned.
 - **Drifting and darting.** In every tick, each drifting animal darts exactly when the change in its
   own cell's water exceeds its species' tolerance. Its cell is the 4 cm square that its center is in.
-  If it's found to be clear of the jar and the edges, it moves exactly with that water. Every dart
-  runs down. Working out a cell's flow and change, whether the glass is in the way, and where an
-  animal slides or darts to are only tested.
+  Away from the jar and the edges, it drifts exactly with that water. Every dart runs down. Deciding
+  whether the glass is in the way, and where an animal slides or darts to, are only tested.
 - **The sea's edges.** No part of a free animal is ever more than 3 cm past an edge, so its center
-  is always in the sea. That it starts within that bound is checked as each dive begins, and each
-  time that it's put back. That there's always room to put it back, and that the arm stops in time
-  to keep the glass out of it and can then back off, are only tested.
+  is always in the sea. Where a dive starts an animal, or B puts one back, the game checks this as it
+  runs. That there's always room for it, and that the arm stops in time to keep the glass out of an
+  animal and can then back off, are only tested.
 - **The prompt.** The game chooses "Wholly inside. Press Enter!" exactly when the dive is being
-  played and shutting the lid would fill a jar. Drawing those words, and that Enter is what shuts
-  the lid, are only tested.
-- **A squeeze.** The dive records one exactly when the jar was about to move and was found to pin an
-  animal, and the jar then stays put. The game chooses "Arm stopped" exactly for the 40 ticks after
-  the latest one, unless it has chosen the prompt or the lid's news. Finding that an animal is
-  pinned, drawing the words, and that a pause stops the ticks are only tested.
+  played and shutting the lid would fill a jar.
+- **A squeeze.** If the game finds that the jar's next move would pin an animal, the jar stays put.
+  The game chooses "Arm stopped" for the two seconds after that and at no other time, though the
+  prompt and the lid's news come first. Finding that an animal is pinned is only tested.
 - **The alarm.** An animal's reading is the change in its own cell as a share of its own tolerance,
-  to within rounding, for any change up to 10 km a second. Choosing the nearest animal and drawing
-  the bar are only tested.
-- **The list.** It has an entry for each animal, with the specimens first and in order. The rest are
-  in the order that they began in, even if they were put back. A jar records when and where its lid
+  to within rounding, for any change up to 10 km a second. Choosing the nearest animal is only
+  tested.
+- **The list** has an entry for each animal, with the specimens first and in order. The rest are in
+  the order that they began in, even if they were put back. A jar records when and where its lid
   shut and whether its animal was in silt, and its line says "silty" or "clear" to match. Finding
   the silt, and the names, times and points that are printed, are only tested.
-- **The darts on a map.** Each dart is recorded once, where it began, and the animal's count of darts
-  agrees with that record. The record always blames the animal's own cell, and blames a cell only if
-  its own change exceeded that animal's tolerance as a dart began. That it's the eight cells round
-  the animal that can share the blame, the rest of the record, the drawing and the key are only
-  tested.
+- **The darts on a map.** Each dart is recorded once, where it began, and counted once. It's always
+  blamed on the animal's own cell, and never on a cell whose change was within that animal's
+  tolerance. Which other cells share the blame, and the rest of the map and its key, are only tested.
 - **The battery** runs down with every tick, and the lid doesn't affect it. Once it's flat, nothing
   more is caught and time stops. That the ticks add up to four minutes is only tested.
-- **Watching a replay.** Opening one, and every key or tick in it, leave the dive that the list, the
-  score and the maps are drawn from exactly as it was.
-- **A replay's frames.** A jump from a frame of the recording gives what playing on from the latest
-  saved frame gives, so the way there makes no difference. That this is the dive as it really was is
-  only tested.
-- **The moments.** A dive is recorded as a note for each frame. An animal's moments are in order,
-  with a dart first in its frame. There's exactly one for each of its darts and catches that the
-  notes have, for each miss that's put down to it, and for each whole run of chances that didn't end
-  in its catch, and there are no others. A chance is noted for the very animal that Enter would
-  catch. A dart's causes are worked out as each joint's fastest pace, and any shutting of the lid,
-  in the 40 frames before it. That each frame gets its note, whose miss it was and by how much,
-  which moment is on the line, and the words are only tested.
+- **Watching a replay** never changes the dive that the list, the score and the maps are drawn from.
+- **A replay's frames.** A jump to a frame gives the same result whichever frame it starts from. That
+  this is the dive as it really was is only tested.
+- **The moments.** An animal has exactly one moment for each dart, miss and catch that the recording
+  has for it, and for each unbroken run of chances that didn't end in its catch. It has no others.
+  They're in order, with a dart first in its frame. That the recording is true to the dive, whose
+  miss it was and by how much, that a dart is given its own causes, and which moment is on the line
+  are only tested.
 
 ## What's only tested
 - The replay. Its frames, its moments and its keys are compared with an onlooker who keeps every

@@ -1,7 +1,9 @@
 // These tests run the real main on a fake terminal. Time is simulated, so waiting takes no time.
 import sockets { FakeSignals }
 import system { FakeEnv, FakeLog, FakeStdin, FakeStdout }
+import tasks
 import unix { FakeTerminal }
+import extra/tui
 
 with Env = FakeEnv.new(),
   Log = FakeLog.new(),
@@ -42,4 +44,68 @@ test "--site chooses the site" {
   Env.arguments = ["--site", "77"]
   Stdin.after(1s, "q")
   expect main() == 0 and Stdout.out.contains("dive at site 77,")
+}
+
+// From `start` until `end`, a link takes this many bytes a second, which may be none at all.
+data Slowdown { start: Duration, end: Duration, rate: Size }
+
+// A link to the terminal that's fast apart from its slowdowns, which are in order.
+type Link { slowdowns: List<Slowdown>, opened: MonotonicTime }
+
+// Returns how long the link needs for this many bytes, if it's given them now.
+fn Link.time_for(self, bytes: Size) -> Duration {
+  now = Clock.monotonic() - @opened
+  slow = @slowdowns.first_where(spell => spell.start <= now < spell.end) else return 0s
+  if slow.rate == 0 { slow.end - now } else { min(1s * bytes / slow.rate, slow.end - now) }
+}
+
+Link is Stdout {
+  forward write, flush
+
+  fn write_unbuffered(self, data: [u8], more_ms: Int) -> Stdout.write_unbuffered {
+    if tasks.sleep(@time_for(data.size)) is not :woke { return :canceled }
+    Stdout.write_unbuffered(data, more_ms)
+  }
+}
+
+// Runs the game in full color, until Ctrl-C is pressed at `end`.
+fn run_over(slowdowns: [Slowdown], end: Duration, edit app: App) {
+  Env.vars = Map.of_pairs([("TERM", "xterm-256color"), ("COLORTERM", "truecolor")])
+  Stdin.after(end, "\x03")
+  with Stdout = Link { slowdowns: copy slowdowns, opened: Clock.monotonic() } {
+    expect run_on_screen(edit app) == :interrupted
+  }
+}
+
+// Counts the frames that the terminal has taken.
+fn frames_taken() -> Size { Stdout.out.utf8_lossy().count("\x1b[?2026h") }
+
+test "a dive waits for a frozen link, hears P meanwhile, and then goes at its usual speed" {
+  run_as_written()
+  set_time_limit(120s)
+  var app = App.new(1)
+  Stdin.after(1s, "\r")
+  Stdin.after(31s, "p")
+  frozen = [Slowdown { start: 1100ms, end: 32s, rate: 0 }]
+  if each(false, true) {
+    run_over(frozen, 33s, edit app)
+    expect app.stage is :paused and app.dive.ticks <= 20
+    var screen = tui.Pane.new(80, 24, 0)
+    _ = screen.push(Stdout.out[..Stdout.out.find_bytes("Paused") else panic("it's drawn")])
+    expect ["3:59", "4:00"].any(clock => screen.frame(0).text().contains(clock))
+  } else {
+    Stdin.after(33s, "p")
+    run_over(frozen, 43s, edit app)
+    expect 199 <= app.dive.ticks <= 220
+  }
+}
+
+test "over a slow link, a dive goes on, and no faster than its frames" {
+  run_as_written()
+  set_time_limit(120s)
+  (columns, rows, rate) = each((80, 24, 20_000), (240, 67, 125_000))
+  (Terminal.columns, Terminal.rows) = (columns, rows)
+  var app = App { ..App.new(1), stage: :diving }
+  run_over([Slowdown { start: 0s, end: 30s, rate }], 30s, edit app)
+  expect 10 <= app.dive.ticks <= frames_taken() + 20
 }

@@ -109,3 +109,46 @@ test "over a slow link, a dive goes on, and no faster than its frames" {
   run_over([Slowdown { start: 0s, end: 30s, rate }], 30s, edit app)
   expect 10 <= app.dive.ticks <= frames_taken() + 20
 }
+
+type Tenths = Int where 1 <= it <= 25
+type Rate = Size where it <= 400_000
+
+// Returns a replay of ten seconds that's playing from its start.
+fn playing_replay() -> App {
+  var app = App.new(1)
+  for _ in 0..200 { app.tick() }
+  app.surface()
+  app.open_replay()
+  if edit app.stage is :replaying(watched) { watched.play_or_stop() }
+  app
+}
+
+fn ticks_shown(app: App) -> Size {
+  if app.stage is :replaying(watched) { watched.frame() } else { app.dive.ticks }
+}
+
+test "however a link slows or freezes, a dive or a replay waits for it, and never hurries" (
+  spells: [(Tenths, Rate?); 2],
+  is_replay: Bool,
+) {
+  run_as_written()
+  set_time_limit(120s)
+  var app = if is_replay { playing_replay() } else { App { ..App.new(1), stage: :diving } }
+
+  // The link is fast for a fifth of a second before each slowdown, and after the last.
+  var slowdowns = List<Slowdown>(), start = 200ms
+  for (tenths, rate) in spells {
+    slowdowns.push(Slowdown { start, end: start + 100ms * tenths, rate: rate else 0 })
+    start += 100ms * tenths + 200ms
+  }
+
+  run_over(slowdowns, start, edit app)
+
+  // The game is at most one frame ahead, since a real terminal's buffer needs the rest of a second.
+  expect ticks_shown(app) <= frames_taken()
+
+  // It has 20 ticks for each second that the link is fast, and makes up for none that it froze.
+  expect ticks_shown(app) >= 4 * (spells.size + 1) - 1
+  frozen_tenths = spells.sum(((tenths, rate)) => if (rate else 0) == 0 { tenths } else { 0 })
+  expect ticks_shown(app) <= start.ms() / 50 - 2 * frozen_tenths + 2 * spells.size
+}

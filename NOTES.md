@@ -28,6 +28,8 @@
 15. Watching a replay never catches anything, or changes the list, the score or a map.
 16. Putting a specimen back changes no other jar.
 17. The score is always the sum of the points in the sealed jars.
+18. However slow the terminal, the pilot loses no more than a second of the dive unseen: it's never
+    further than that ahead of what the terminal has taken.
 
 ## Other rules
 - An animal's own cell is the 4 cm square that its center is in. Its body is a circle.
@@ -55,7 +57,9 @@
 - A steady tide circles each site. It never frightens anything.
 - The battery runs down with time alone. It waits during a pause, and while the terminal is too
   small. The dive also ends when the fifth jar has been stowed.
-- On a slow terminal the whole game slows, battery and all, and skips nothing.
+- A dive, or a replay that's playing, has no tick until the terminal has taken the last frame. It
+  then carries on by itself, and doesn't hurry to catch up. Keys work meanwhile. A frame counts as
+  taken once it's written, even if ssh or tmux is still holding it.
 - A map covers the times when its animal was within 28 cm of the mouth, darting, or in water faster
   than any tide. It has arrows in the animal's own cell and the eight round it. A current helped if
   it ran the way from the animal to the jar's middle at the time, and spoiled the catch if it ran the

@@ -9,8 +9,9 @@ with luck and skill toward you.
     tmp/main --site 1    # the same tide and animals each time
 
 It needs a terminal of at least 80 by 24 that can show Braille characters, and grows to fill a
-larger one. It sends the terminal some hundreds of kilobytes a second. On a slow one, or over a slow
-link, the whole game slows down, battery and all, and skips nothing.
+larger one. It sends some hundreds of kilobytes a second at 80 by 24, and a large window needs
+megabytes a second. On a slow terminal or link, the whole game slows down, battery and all, and skips
+nothing. If the link freezes, the dive waits for it, and your keys still count.
 
 ## Playing
 | Key | What it does |
@@ -125,6 +126,8 @@ screens pass on those decisions truly.
   frame of random dives, and its screens with those that the pilot saw.
 - The replay's speed and memory, by `slow/whole_dive.py`, which takes five minutes and is run by
   hand. After a whole dive, the slowest jump took about 25 ms, and the game used about 25 MB.
+- That a dive and a replay wait for the terminal, on simulated links that slow and freeze at random,
+  and for a dive on real terminals too, by `test/slow_link.py`.
 - The maps. Each animal's record is compared with an onlooker's log of random dives, and the maps of
   two whole dives are read back a character at a time, at three sizes. The key's distances are
   checked against how far each animal really moved.

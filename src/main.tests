@@ -100,6 +100,15 @@ test "a dive waits for a frozen link, hears P meanwhile, and then goes at its us
   }
 }
 
+test "the arm's keys and Enter count while the link is frozen" {
+  run_as_written()
+  var app = App { ..App.new(1), stage: :diving }
+  for (time, keys) in [(300ms, "s"), (2s, "s"), (3s, "\r")] { Stdin.after(time, keys) }
+  run_over([Slowdown { start: 100ms, end: 4s, rate: 0 }], 4200ms, edit app)
+  expect app.dive.arm.motor(:shoulder).lever == -2 and app.last_snap == :missed
+  expect app.dive.lid_wait > 0
+}
+
 test "over a slow link, a dive goes on, and no faster than its frames" {
   run_as_written()
   set_time_limit(120s)

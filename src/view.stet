@@ -4,6 +4,7 @@ import extra/term_ui as ui
 import extra/tui { Frame, Style }
 import ./app { App }
 import ./arm { Joint }
+import ./backlog { Backlog }
 import ./briefing
 import ./chart
 import ./creature { Creature }
@@ -64,7 +65,7 @@ fn cockpit(app: App) {
 
 fn diving(edit app: App) {
   cockpit(app)
-  if ui.every("tick", tick) { app.tick() }
+  if is_tick_due("tick") { app.tick() }
   for joint in Joint.all {
     (anticlockwise, clockwise) = gauges.keys_of(joint)
     if is_typed(anticlockwise) { app.dive.arm.push_lever(joint, :anticlockwise) }
@@ -140,7 +141,7 @@ fn watch(edit watched: Replay) {
   space = if watched.is_playing { "stop" } else { "play" }
   hint("Replay:  Space {space}  ← → 1 s  , . frame  ↑ ↓ moment  Tab animal  V/Q/Esc back")
 
-  if watched.is_playing and ui.every("play", tick) { watched.tick() }
+  if watched.is_playing and is_tick_due("play") { watched.tick() }
   if is_typed(' ') { watched.play_or_stop() }
   if ui.is_pressed(:left) { watched.step(-sea.ticks_per_second) }
   if ui.is_pressed(:right) { watched.step(sea.ticks_per_second) }
@@ -167,6 +168,9 @@ fn key_line(symbol: Str, ink: Tint, meaning: Str) {
     frame.put(2, 0, meaning, Style {})
   })
 }
+
+// A tick is left out while the terminal is still taking a frame, so that none goes by unseen.
+fn is_tick_due(timer: Str) -> Bool { ui.every(timer, tick) and Backlog.is_empty() }
 
 // Caps Lock makes no difference.
 fn is_typed(capital: Char) -> Bool {

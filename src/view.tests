@@ -1,5 +1,7 @@
 // A Session runs the view with no terminal.
+import colors { ColorSupport }
 import random
+import extra/tui
 import ./autopilot
 import ./dive { Dive }
 import ./onlooker
@@ -7,6 +9,7 @@ import ./onlooker
 type Game {
   app: App = App { ..App.new(1), stage: :diving },
   session: ui.Session = ui.Session.new((80, 24)),
+  palette: ColorSupport = :true_color,
 }
 
 fn Game.frame(edit self) -> Frame {
@@ -817,4 +820,39 @@ test "the fifth catch is final, however often B is pressed" {
 
   expect game.press("b").contains("Every jar is full! Site 1: 5 specimens, 160 points.")
   expect game.app.dive.ticks == 150
+}
+
+// A character that isn't a space, with the colors that a terminal gives it.
+data Drawn { place: (Int, Int), symbol: Char, style: Style }
+
+// Returns what a terminal with this palette shows, once it's been sent the screen.
+fn Game.drawn_in(edit self, palette: ColorSupport) -> List<Drawn> {
+  @palette = palette
+  sent = @frame()
+  var display = tui.Display.new(tui.Modes { palette }), drawn = List<Drawn>()
+  var terminal = tui.Pane.new(sent.columns, sent.rows, 0)
+  _ = terminal.push(display.draw(sent).bytes)
+  for row, runs in terminal.frame(0).runs() {
+    cells = runs.flat_map(run => run.text.char_list().map(symbol => (symbol, run.style)))
+    for column, (symbol, style) in cells {
+      if symbol != ' ' { drawn.push(Drawn { place: (column, row), symbol, style }) }
+    }
+  }
+
+  drawn
+}
+
+// The terminal's usual text color and its usual background are two colors.
+fn Drawn.is_visible(self) -> Bool { @style.color != @style.background or @style.color is :usual }
+
+test "with 16 colors, all of the guide can be seen" {
+  var game = played([(0, "sd")], 120)
+  (frame, size) = each((0, 4), (100, 6))
+  expect game.frame_after("v" + left.repeat(6) + right.repeat(frame / 20)) == frame
+  guide = game.drawn_in(:true_color)
+    .filter(drawn => drawn.style.color == :rgb(84, 150, 150))
+    .map(drawn => drawn.place)
+  expect guide.size == size
+  expect game.drawn_in(:ansi16).count(drawn => guide.has(drawn.place) and drawn.is_visible())
+    == size
 }

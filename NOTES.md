@@ -30,6 +30,7 @@
 17. The score is always the sum of the points in the sealed jars.
 18. However slow the terminal, the pilot loses no more than a second of the dive unseen: it's never
     further than that ahead of what the terminal has taken.
+19. Nothing is drawn in its own background's color, on any screen and with any number of colors.
 
 ## Other rules
 - An animal's own cell is the 4 cm square that its center is in. Its body is a circle.
@@ -60,6 +61,7 @@
 - A dive, or a replay that's playing, has no tick until the terminal has taken the last frame. It
   then carries on by itself, and doesn't hurry to catch up. Keys work meanwhile. A frame counts as
   taken once it's written, even if ssh or tmux is still holding it.
+- With 16 colors, the scene's background is black, so silt shows by its stipple alone.
 - A map covers the times when its animal was within 28 cm of the mouth, darting, or in water faster
   than any tide. It has arrows in the animal's own cell and the eight round it. A current helped if
   it ran the way from the animal to the jar's middle at the time, and spoiled the catch if it ran the

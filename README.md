@@ -128,6 +128,8 @@ screens pass on those decisions truly.
   hand. After a whole dive, the slowest jump took about 25 ms, and the game used about 25 MB.
 - That a dive and a replay wait for the terminal, on simulated links that slow and freeze at random,
   and for a dive on real terminals too, by `test/slow_link.py`.
+- That nothing is drawn in its background's color, which is tried on each screen with 16 colors, 256
+  and full color.
 - The maps. Each animal's record is compared with an onlooker's log of random dives, and the maps of
   two whole dives are read back a character at a time, at three sizes. The key's distances are
   checked against how far each animal really moved.

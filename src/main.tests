@@ -46,6 +46,19 @@ test "--site chooses the site" {
   expect main() == 0 and Stdout.out.contains("dive at site 77,")
 }
 
+test "the water is black only on a terminal that has 16 colors" {
+  run_as_written()
+  (name, is_black) = each(("xterm", true), ("screen", true), ("xterm-256color", false))
+  Env.vars["TERM"] = name
+  Stdin.after(100ms, "\r")
+  Stdin.after(200ms, "\x03")
+  expect main() == 130
+  var screen = tui.Pane.new(80, 24, 0)
+  _ = screen.push(Stdout.out[..Stdout.out.find_bytes("P pauses") else panic("the dive began")])
+  scene = screen.frame(0).runs()[1..21]
+  expect scene.all(row => row.all(run => run.style.background == :black)) == is_black
+}
+
 // From `start` until `end`, a link takes this many bytes a second, which may be none at all.
 data Slowdown { start: Duration, end: Duration, rate: Size }
 

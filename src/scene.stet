@@ -1,4 +1,5 @@
 // The view from the dive's camera.
+import colors { ColorSupport }
 import extra/tui { Frame }
 import ./arm { Arm, Pose }
 import ./creature { Creature, Id }
@@ -11,6 +12,7 @@ import ./sprite
 
 const seabed_depth = 4.0
 
+const black = tint(0.0, 0.0, 0.0)
 const abyss = tint(2.0, 6.0, 16.0)
 const lamplight = tint(10.0, 44.0, 66.0)
 const still_snow = tint(46.0, 78.0, 104.0)
@@ -29,7 +31,7 @@ const brackets = tint(255.0, 255.0, 255.0)
 const guide_seconds = 4
 
 // `followed` is the animal that a replay marks.
-pub fn draw(edit frame: Frame, dive: Dive, followed: Id? = none) {
+pub fn draw(edit frame: Frame, dive: Dive, palette: ColorSupport, followed: Id? = none) {
   var view =
     Picture.new(frame.columns, frame.rows, vec(0.0, -seabed_depth), vec(sea.width, sea.height))
   draw_snow(edit view, dive)
@@ -50,7 +52,10 @@ pub fn draw(edit frame: Frame, dive: Dive, followed: Id? = none) {
     view.bracket(marked.position, marked.species.radius, brackets)
   }
 
-  view.paint(edit frame, point => backdrop(point).mix(cloud, murk_at(dive, point)))
+  // Sixteen colors have no dark shades, so the water would come out as the guide's own cyan.
+  view.paint(edit frame, point => {
+    if palette is :ansi16 { black } else { backdrop(point).mix(cloud, murk_at(dive, point)) }
+  })
 }
 
 // A wide or tall terminal shows a margin round the sea, where there's no silt.

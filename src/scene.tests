@@ -4,7 +4,7 @@ import ./dive { add_animal, empty_sea, fill_with_silt }
 // Here a character is 1 cm wide and 2 cm tall.
 fn scene_of(dive: Dive) -> Frame {
   var frame = Frame.new((160, 40))
-  draw(edit frame, dive)
+  draw(edit frame, dive, :true_color)
   frame
 }
 
@@ -109,7 +109,7 @@ test "brackets hug the followed animal and no other, even in silt" {
   if each(false, true) { fill_with_silt(edit dive) }
   expect not scene_of(dive).text().contains("[")
   animal = dive.free[each(0..7)]
-  draw(edit frame, dive, animal.id)
+  draw(edit frame, dive, :true_color, animal.id)
   reach = vec(animal.species.radius + 1.0, 0.0)
   expect (place_of('[', frame) - (animal.position - reach)).length() < 1.2
   expect (place_of(']', frame) - (animal.position + reach)).length() < 1.2
@@ -119,7 +119,7 @@ test "both brackets show for an animal that's pressed into a corner of the sea" 
   var dive = empty_sea(), frame = Frame.new((80, 20))
   position = vec(each(1.5, 158.5), each(1.5, 74.5))
   add_animal(edit dive, :salp, dive.arm.pose().jar.to_local(position))
-  draw(edit frame, dive, dive.free[0].id)
+  draw(edit frame, dive, :true_color, dive.free[0].id)
   (opening, closing) = (place_of('[', frame), place_of(']', frame))
   expect position.x - 8.0 < opening.x < position.x < closing.x < position.x + 8.0
 }

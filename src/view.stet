@@ -1,5 +1,6 @@
 // What the screen shows, and what each key does. The view runs again after every key or timer, so
 // it changes the state only inside a handler.
+import colors { ColorSupport }
 import extra/term_ui as ui
 import extra/tui { Frame, Style }
 import ./app { App }
@@ -22,15 +23,15 @@ const tick = 1s / sea.ticks_per_second
 const min_columns = 80
 const min_rows = 24
 
-pub fn show(edit app: App) {
+pub fn show(edit app: App, palette: ColorSupport) {
   ui.with_size((columns, rows) => {
     if columns < min_columns or rows < min_rows { return ask_for_room() }
     match app.stage {
       :briefing => welcome(edit app)
-      :diving => diving(edit app)
-      :paused => paused(edit app)
+      :diving => diving(edit app, palette)
+      :paused => paused(edit app, palette)
       :report => debriefing(edit app)
-      :replaying(_) => replaying(edit app)
+      :replaying(_) => replaying(edit app, palette)
     }
   })
 }
@@ -55,16 +56,16 @@ fn welcome(edit app: App) {
   if is_typed('Q') { ui.quit() }
 }
 
-fn cockpit(app: App) {
+fn cockpit(app: App, palette: ColorSupport) {
   line((edit frame) => gauges.draw_supplies(edit frame, app.dive))
-  ui.canvas((edit frame) => scene.draw(edit frame, app.dive))
+  ui.canvas((edit frame) => scene.draw(edit frame, app.dive, palette))
   line((edit frame) => gauges.draw_notice(edit frame, notice.of(app)))
   line((edit frame) => gauges.draw_levers(edit frame, app.dive.arm))
   hint("Tap again for faster   Space stops   Enter shuts lid   B puts back   P pauses")
 }
 
-fn diving(edit app: App) {
-  cockpit(app)
+fn diving(edit app: App, palette: ColorSupport) {
+  cockpit(app, palette)
   if is_tick_due("tick") { app.tick() }
   for joint in Joint.all {
     (anticlockwise, clockwise) = gauges.keys_of(joint)
@@ -80,8 +81,8 @@ fn diving(edit app: App) {
   if is_typed('P') or is_typed('Q') or ui.is_pressed(:escape) { app.stage = :paused }
 }
 
-fn paused(edit app: App) {
-  cockpit(app)
+fn paused(edit app: App, palette: ColorSupport) {
+  cockpit(app, palette)
   ui.dialog("paused", "Paused", width: :fixed(38), () => {
     ui.label("P carries on    E ends the dive")
     if is_typed('P') or ui.is_pressed(:escape) { app.stage = :diving }
@@ -125,17 +126,17 @@ fn debriefing(edit app: App) {
   if is_typed('Q') { ui.quit() }
 }
 
-fn replaying(edit app: App) {
+fn replaying(edit app: App, palette: ColorSupport) {
   // Whatever the keys, the dive that the report tells of is left alone.
   claim identical(app, App { ..old app, stage: app.stage, selected: app.selected })
 
-  if edit app.stage is :replaying(watched) { watch(edit watched) }
+  if edit app.stage is :replaying(watched) { watch(edit watched, palette) }
   if is_typed('V') or is_typed('Q') or ui.is_pressed(:escape) { app.close_replay() }
 }
 
-fn watch(edit watched: Replay) {
+fn watch(edit watched: Replay, palette: ColorSupport) {
   line((edit frame) => gauges.draw_supplies(edit frame, watched.shown))
-  ui.canvas((edit frame) => scene.draw(edit frame, watched.shown, watched.followed().id))
+  ui.canvas((edit frame) => scene.draw(edit frame, watched.shown, palette, watched.followed().id))
   ui.label(" {gauges.moment_line(watched.followed().species, watched.moment())}")
   line((edit frame) => gauges.draw_levers(edit frame, watched.shown.arm))
   space = if watched.is_playing { "stop" } else { "play" }

@@ -1,5 +1,4 @@
 // A Session runs the view with no terminal.
-import colors { ColorSupport }
 import random
 import extra/tui
 import ./autopilot
@@ -13,7 +12,7 @@ type Game {
 }
 
 fn Game.frame(edit self) -> Frame {
-  @session.render((edit provider) => with ui.View = edit provider { show(edit @app) })
+  @session.render((edit provider) => with ui.View = edit provider { show(edit @app, @palette) })
 }
 
 fn Game.screen(edit self) -> Text { @frame().text() }

@@ -919,3 +919,44 @@ test "with any palette, the glass turns green when an animal is wholly inside" {
   shown = game.drawn_in(palette).filter(drawn => drawn.style.color == green and drawn.is_visible())
   expect glass.size > 10 and glass.all(place => shown.any(drawn => drawn.place == place))
 }
+
+// Returns the game in the last tick before a dive ends by itself.
+fn about_to_end(ending: dive.Ending) -> Game {
+  var game = Game {}
+  if ending is :battery_flat {
+    game.run_to(dive.battery_ticks - 1)
+  } else {
+    for index, species in creature.Species.all {
+      dive.add_animal(edit game.app.dive, species, sea.vec(9.0, 0.0))
+      game.app.shut_lid()
+      game.run_to(30 * index + if index < 4 { 30 } else { 29 })
+    }
+  }
+
+  game
+}
+
+fn Game.quits_at_q(edit self) -> Bool {
+  _ = @press("q")
+  @session.has_quit()
+}
+
+test "when a dive ends by itself, Q does nothing for two seconds, and isn't held over" {
+  set_time_limit(120s)
+  var game = about_to_end(each(dive.Ending.battery_flat, dive.Ending.jars_full))
+  expect not game.screen().contains("Specimens") and game.wait(tick).contains("Specimens")
+  first = game.wait(200ms)
+  expect not game.quits_at_q() and game.screen() == first
+  second = game.press(down)
+  expect game.app.selected == 1
+  _ = game.wait(1600ms)
+  expect not game.quits_at_q()
+  expect game.wait(1200ms) == second and not game.session.has_quit()
+  expect game.quits_at_q()
+}
+
+test "after E, Q quits at once" {
+  var game = played([], 20)
+  _ = game.wait(each(0s, 200ms))
+  expect game.quits_at_q()
+}

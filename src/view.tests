@@ -960,3 +960,45 @@ test "after E, Q quits at once" {
   _ = game.wait(each(0s, 200ms))
   expect game.quits_at_q()
 }
+
+// The keys that a pilot may be about to press in a dive.
+const dive_keys = ["a", "s", "d", "f", "j", "k", " ", "\r", "b", "p", "e", "q", "Q", escape]
+
+test "no key that was meant for the dive loses its report, in the two seconds after it ends" {
+  set_time_limit(120s)
+  var game = about_to_end(:jars_full)
+  shown = game.wait(tick)
+  for _ in 0..40 {
+    for key in dive_keys {
+      expect game.press(key) == shown and not game.session.has_quit()
+    }
+
+    game.session.advance(tick)
+    _ = game.screen()
+  }
+
+  expect game.quits_at_q()
+}
+
+// Q also closes a replay, and E ends a dive that R has begun.
+test "whatever else is pressed, Q quits a report just when it's two seconds old or came by E" {
+  set_time_limit(120s)
+  ended = about_to_end(:jars_full).app
+  for seed in 0..24 {
+    var game = Game { app: ended }, rng = random.new(seed), left_to_wait = 2s
+    _ = game.wait(tick)
+    while not game.session.has_quit() {
+      pause = tick * rng.below(12)
+      _ = game.wait(pause)
+      left_to_wait -= pause
+      keys = if rng.chance(0.05) { "r" } else { ["q", "q", "v", "w", " ", down][rng.below(6)] }
+      is_report = game.app.stage is :report
+      _ = game.press(keys)
+      expect game.session.has_quit() == (keys == "q" and is_report and left_to_wait <= 0s)
+      if game.app.stage is :diving {
+        _ = game.press("pe")
+        left_to_wait = 0s
+      }
+    }
+  }
+}

@@ -75,6 +75,8 @@
   hides an arrow.
 - The water's streaks, and their line in the key, are hidden at first. W's choice holds for every
   map until the program quits.
+- Q's two seconds on the report begin when the terminal has taken that, and run on behind a replay,
+  where Q still goes back. Ctrl-C always quits, and so does Q while the terminal is too small.
 - The list gives each catch's time from the start of the dive, rounded down to a second.
 - Nothing is saved between dives.
 

@@ -44,7 +44,8 @@ the sea is in the way, and you can catch it again. The fifth catch ends the dive
 
 The dive ends with the specimen list. Up and Down show each animal's map, where `→` is a current
 that helped, `⇒` is one that spoiled the catch, and `!` is a dart. W shows or hides streaks
-of the water at its fastest.
+of the water at its fastest. Q quits, but not for the first two seconds if the battery or the fifth
+jar ended the dive, since you may have meant to pause.
 
 ## The replay
 On the report, V opens a replay of the dive. It follows the selected animal, in brackets, and starts

@@ -2,6 +2,10 @@
 import ./dive { Dive, Snap }
 import ./recording { Recording }
 import ./replay { Replay }
+import ./sea
+
+// When a dive ends by itself, a Q that was meant to pause it mustn't quit for this long.
+const quit_wait_ticks = 2 * sea.ticks_per_second
 
 pub type Stage = briefing | diving | paused | report | replaying(Replay)
 
@@ -15,6 +19,8 @@ pub data App {
   last_snap: Snap? = none,
   // The row of the report that's selected.
   selected: Size = 0,
+  // The number of ticks until Q works on the report.
+  quit_wait: Size = 0,
   // Whether the maps show the water's streaks. This outlasts a dive.
   shows_streaks: Bool = false,
 }
@@ -28,7 +34,7 @@ pub fn App.dive_at(edit self, site: u32) {
 pub fn App.tick(edit self) {
   if @dive.ending() is none { @recording.add(@dive) }
   @dive.tick()
-  if @dive.ending() is not none { @stage = :report }
+  if @dive.ending() is not none { (@stage, @quit_wait) = (:report, quit_wait_ticks) }
 }
 
 pub fn App.shut_lid(edit self) {

@@ -4,6 +4,7 @@ import system { FakeEnv, FakeLog, FakeStdin, FakeStdout }
 import tasks
 import unix { FakeTerminal }
 import extra/tui
+import ./dive
 
 with Env = FakeEnv.new(),
   Log = FakeLog.new(),
@@ -120,6 +121,18 @@ test "the arm's keys and Enter count while the link is frozen" {
   run_over([Slowdown { start: 100ms, end: 4s, rate: 0 }], 4200ms, edit app)
   expect app.dive.arm.motor(:shoulder).lever == -2 and app.last_snap == :missed
   expect app.dive.lid_wait > 0
+}
+
+test "Q's two seconds begin when the terminal has taken the report" {
+  run_as_written()
+  set_time_limit(120s)
+  var app = App { ..App.new(1), stage: :diving }
+  for _ in 1..dive.battery_ticks { app.tick() }
+
+  // The link freezes just before the last tick. Only Ctrl-C ends this run.
+  for time in [3s, 5800ms] { Stdin.after(time, "q") }
+  run_over([Slowdown { start: 25ms, end: 4s, rate: 0 }], 6100ms, edit app)
+  expect app.stage is :report and app.quit_wait == 0
 }
 
 test "over a slow link, a dive goes on, and no faster than its frames" {

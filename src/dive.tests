@@ -449,10 +449,11 @@ test "nothing is put back from empty jars, while the lid opens after a miss, or 
 
 test "a specimen is put back nearer if 10 cm out is too far into the seabed, or above the sea" {
   // The jar points straight down or straight up, and the last has just enough room.
-  (held, height) = each(
-    (Arm.new(0.0, -140.0, -40.0), 3.91),
-    (Arm.new(10.0, -10.0, 0.0), 72.62),
-    (Arm.new(0.0, -106.0, -74.0), 3.21),
+  (held, out, height) = each(
+    (Arm.new(0.0, -120.0, -60.0), 5.0, 3.5),
+    (Arm.new(0.0, -138.0, -42.0), 0.0, 3.39),
+    (Arm.new(50.0, -50.0, 0.0), 3.0, 72.07),
+    (Arm.new(0.0, -106.0, -74.0), 10.0, 3.21),
   )
 
   var dive = empty_sea(held)
@@ -460,6 +461,13 @@ test "a specimen is put back nearer if 10 cm out is too far into the seabed, or 
   dive.put_back()
   expect dive.specimens.is_empty()
   expect (dive.free[0].position - vec(held.pose().jar.base.x, height)).length() < 0.01
+  expect dive.in_jar_frame()[0].x.is_near(19.0 + out, 1e-9)
+}
+
+test "a specimen stays sealed if an edge leaves it no room even at the mouth" {
+  var dive = empty_sea(each(Arm.new(0.0, -140.0, -40.0), Arm.new(10.0, -10.0, 0.0)))
+  dive.collect(:moon_jelly)
+  expect dive.ignores_put_back()
 }
 
 // Returns arms at even steps from end stop to end stop, apart from those that the seabed rules out.

@@ -1002,3 +1002,26 @@ test "whatever else is pressed, Q quits a report just when it's two seconds old 
     }
   }
 }
+
+// After the catch, this stands the arm straight up, with the jar's mouth above the top of the sea.
+const straight_up: Script = squid_catch + [(320, "addjj"), (334, "k"), (358, "f"), (388, "s")]
+
+test "B does nothing where it would leave the animal in the jar, and works once the jar has moved" {
+  var game = Game {}
+  game.play_to(straight_up, 500)
+  (screen, before) = (game.frame().runs(), copy game.app.dive)
+  expect game.jars_after("b") == squid_jar
+  expect game.frame().runs() == screen and onlooker.is_same(game.app.dive, before)
+
+  game.play_to([(520, "k"), (620, " ")], 640)
+  expect game.jars_after("b") == no_jars
+  squid = game.app.dive.free[1].position
+  expect (game.app.dive.arm.pose().jar.to_local(squid) - sea.vec(29.0, 0.0)).length() < 1e-9
+  expect squid.x.is_near(107.65, 0.05) and squid.y.is_near(68.82, 0.05)
+
+  game.play([], 650)
+  expect game.frame_after("v" + left.repeat(33) + right.repeat(25)) == 500
+  expect game.jars_after("") == squid_jar
+  expect game.frame_after(right.repeat(7)) == 640 and game.jars_after("") == no_jars
+  expect game.frame_after(",") == 639 and game.jars_after("") == squid_jar
+}

@@ -46,6 +46,9 @@ pub fn release_point(species: Species, at: Jar) -> Vec {
   spec usual = at.to_sea(vec(jar.depth + 10.0, 0.0))
   claim if is_in_bounds(species, usual) { identical(result, usual) }
 
+  // It's at the middle of the mouth or further out, and never any way inside the jar.
+  claim any out in 0..=10 { identical(result, at.to_sea(vec(jar.depth + F64(out), 0.0))) }
+
   for nearer in 0..20 {
     center = at.to_sea(vec(jar.depth + F64(release_distance - nearer), 0.0))
     if has_room(species, center) { return center }

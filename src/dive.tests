@@ -482,13 +482,25 @@ fn reachable_arms() -> List<Arm> {
   arms.filter(held => held.pose().jar.corners().all(corner => corner.y >= 0.0))
 }
 
-test "wherever the jar is, a specimen is put back as far out as has room, and clear of the glass" {
-  var stocked = empty_sea(), shortened = 0
+test "wherever the jar is, B puts a specimen outside it, as far out as has room, or does nothing" {
+  var stocked = empty_sea(), shortened = 0, refused = 0
   stocked.collect(each(Species.all))
   for held in reachable_arms() {
     var dive = Dive { ..stocked, arm: held }
+    at_mouth = Creature { ..stocked.specimens[0].animal, position: held.pose().jar.mouth() }
+    if dive.ignores_put_back() {
+      refused += 1
+      for out in 0..=10 {
+        position = at_mouth.position + held.pose().jar.facing * F64(out)
+        expect past_edge(Creature { ..at_mouth, position }) > 3.0
+      }
+
+      continue
+    }
+
     dive.put_back()
     (animal, local) = (dive.free[0], dive.in_jar_frame()[0])
+    expect local.x >= 19.0 - 1e-9
     expect local.y.abs() < 1e-9 and past_edge(animal) <= 3.0 and dive.is_clear_of_glass(animal)
     expect not dive.would_catch()
     if local.x.is_near(29.0, 1e-9) { continue }
@@ -498,7 +510,10 @@ test "wherever the jar is, a specimen is put back as far out as has room, and cl
     expect local.x < 29.0 and past_edge(further) > 3.0
     dive.tick()
     expect past_edge(dive.free[0]) <= 3.0 and dive.is_clear_of_glass(dive.free[0])
+
+    // The edge has now moved it back into the sea, but not so far that it can be sealed again.
+    expect not dive.would_catch()
   }
 
-  expect shortened >= 100
+  expect shortened >= 100 and refused >= 10
 }

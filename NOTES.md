@@ -1,11 +1,5 @@
 # Notes
 
-## Open questions about the spec
-- **What should B do when the jar points at the seabed or the top of the sea, from close by?** The
-  ticket puts the animal 10 cm out from the mouth, which there would break rule 8. We keep the rule,
-  and put it on the same line, but nearer by as few whole centimeters as the rule needs. That can
-  leave it free in the jar's mouth. The alternative is for B to do nothing there.
-
 ## Rules that must always hold
 1. A catch counts only if the animal is wholly inside when the lid shuts, and then it always does.
 2. Each sealed jar holds exactly one animal, and no animal is lost or counted twice.
@@ -31,6 +25,7 @@
 18. However slow the terminal, the pilot loses no more than a second of the dive unseen: it's never
     further than that ahead of what the terminal has taken.
 19. Nothing is drawn in its own background's color, on any screen and with any number of colors.
+20. B either puts the animal's center outside the jar or at its mouth, or changes nothing.
 
 ## Other rules
 - An animal's own cell is the 4 cm square that its center is in. Its body is a circle.
@@ -84,7 +79,9 @@
 - B empties the latest sealed jar. It does nothing when there's none, while the lid is opening after
   a catch or a miss, during a pause, or outside a dive.
 - The animal is at once in the sea, with its center 10 cm straight out from the middle of the mouth,
-  or nearer where rule 8 needs that. It's drifting, even if it was sealed in mid-dart.
+  or nearer by as few whole centimeters as rule 8 needs. It's drifting, even if it was sealed in
+  mid-dart. If it's partly past an edge, the next tick moves it back into the sea.
+- If rule 8 leaves it no room even at the middle of the mouth, B does nothing, with no message.
 - It stirs no water, takes no time, moves nothing else, and has no message or moment.
 - The animal keeps its darts and its map, and both carry on. The move out of the jar adds nothing to
   the map or its key.

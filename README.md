@@ -40,7 +40,9 @@ an animal can drift through it.
 
 Once the lid is open, B frees your latest jar for something better, and takes its points off the
 score. The animal drifts on from 10 cm in front of the mouth, or nearer if the seabed or the top of
-the sea is in the way, and you can catch it again. The fifth catch ends the dive, so it's final.
+the sea is in the way, and you can catch it again. But its center is never put inside the jar. If
+there's no room even at the mouth, B does nothing, so move the jar and try again. The fifth catch
+ends the dive, so it's final.
 
 The dive ends with the specimen list. Up and Down show each animal's map, where `→` is a current
 that helped, `⇒` is one that spoiled the catch, and `!` is a dart. W shows or hides streaks
@@ -83,9 +85,9 @@ screens pass on those decisions truly.
   species, or change a sealed jar. There are never more than five specimens.
 - **Putting back** empties the latest jar and changes no other. That animal is free again, drifting,
   with its darts and its map, and nothing else in the dive changes. Nothing is put back while the
-  lid is opening, after the fifth catch or once the dive is over. The animal goes 10 cm out from the
-  mouth, unless that's more than 3 cm past an edge. Where it goes then is only tested, and it may
-  not get out of the jar.
+  lid is opening, after the fifth catch or once the dive is over. The animal's center goes straight
+  out from the middle of the mouth, by the most whole centimeters from 0 to 10 that leave its body no
+  more than 3 cm past an edge. If none do, nothing changes.
 - **The score** is the sum of the sealed jars' points, each halved if it's silty, so putting one
   back takes off just what it earned.
 - **Drifting and darting.** In every tick, each drifting animal darts exactly when the change in its
@@ -93,9 +95,9 @@ screens pass on those decisions truly.
   Away from the jar and the edges, it drifts exactly with that water. Every dart runs down. Deciding
   whether the glass is in the way, and where an animal slides or darts to, are only tested.
 - **The sea's edges.** No part of a free animal is ever more than 3 cm past an edge, so its center
-  is always in the sea. Where a dive starts an animal, or B puts one back, the game checks this as it
-  runs. That there's always room for it, and that the arm stops in time to keep the glass out of an
-  animal and can then back off, are only tested.
+  is always in the sea. Where a dive starts an animal, the game checks this as it runs. That there's
+  always room for it there, and that the arm stops in time to keep the glass out of an animal and can
+  then back off, are only tested.
 - **The prompt.** The game chooses "Wholly inside. Press Enter!" exactly when the dive is being
   played and shutting the lid would fill a jar.
 - **A squeeze.** If the game finds that the jar's next move would pin an animal, the jar stays put.

@@ -38,23 +38,34 @@ pub proof fn center_stays_in_sea(species: Species, center: Vec) {
 }
 
 // Returns where a specimen is put back. If an edge leaves it no room there, it comes nearer along
-// the jar's middle line, and not straight off the edge, which could put it in the glass.
-pub fn release_point(species: Species, at: Jar) -> Vec {
-  claim is_in_bounds(species, result)
-
-  // It's 10 cm past the mouth whenever that's in bounds.
-  spec usual = at.to_sea(vec(jar.depth + 10.0, 0.0))
-  claim if is_in_bounds(species, usual) { identical(result, usual) }
+// the jar's middle line, and not straight off the edge, which could put it in the glass. Returns
+// none if there's no room even at the mouth.
+pub fn release_point(species: Species, at: Jar) -> Vec? {
+  claim if result is some(center) { is_in_bounds(species, center) }
 
   // It's at the middle of the mouth or further out, and never any way inside the jar.
-  claim any out in 0..=10 { identical(result, at.to_sea(vec(jar.depth + F64(out), 0.0))) }
+  claim if result is some(center) {
+    any out in 0..=10 { identical(center, past_mouth(at, out)) }
+  }
 
-  for nearer in 0..20 {
-    center = at.to_sea(vec(jar.depth + F64(release_distance - nearer), 0.0))
+  // It's as many whole centimeters out as are in bounds, up to 10, and is none only if none are.
+  claim every out in 0..=10 {
+    if is_in_bounds(species, past_mouth(at, out)) {
+      result is some(center)
+        and any further in out..=10 { identical(center, past_mouth(at, further)) }
+    }
+  }
+
+  for out in reverse 0..=release_distance {
+    center = at.to_sea(vec(jar.depth + F64(out), 0.0))
     if has_room(species, center) { return center }
   }
 
-  panic("wherever the arm holds the jar, there's room at its middle")
+  none
+}
+
+spec fn past_mouth(at: Jar, centimeters: Int) -> Vec {
+  at.to_sea(vec(jar.depth + F64(centimeters), 0.0))
 }
 
 // Says whether this move of the jar would press the animal further than an edge gives.

@@ -275,11 +275,16 @@ pub fn Dive.shut_lid(edit self) -> Snap {
   :caught(animal.species)
 }
 
-// Returns the latest specimen to the sea, if there is one, the dive is on and the lid is open.
+// Returns the latest specimen to the sea, if there is one, the dive is on, the lid is open and
+// there's room for it outside the jar.
 pub fn Dive.put_back(edit self) {
-  spec is_allowed = old @lid_wait == 0 and (old self).ending() is none
   spec jars = old @specimens
-  claim if not is_allowed or jars.is_empty() { identical(self, old self) }
+  spec at = (old @arm).pose().jar
+  spec is_allowed = old @lid_wait == 0
+    and (old self).ending() is none
+    and jars.last() is some(newest)
+    and barriers.release_point(newest.animal.species, at) is not none
+  claim if not is_allowed { identical(self, old self) }
 
   // The fifth catch is final.
   claim if jars.size == jar_count { identical(self, old self) }
@@ -291,13 +296,12 @@ pub fn Dive.put_back(edit self) {
   }
 
   // That animal joins the others, which stay as they were. It's drifting, and has all that it had.
-  claim if is_allowed and jars.last() is some(latest) {
+  claim if is_allowed
+      and jars.last() is some(latest)
+      and barriers.release_point(latest.animal.species, at) is some(spot) {
     @free.size == (old @free).size + 1 and any row in 0..@free.size {
-      identical(@free[..row] + @free[row + 1..], old @free) and identical(@free[row], Creature {
-        ..latest.animal,
-        position: barriers.release_point(latest.animal.species, (old @arm).pose().jar),
-        motion: :drifting,
-      })
+      identical(@free[..row] + @free[row + 1..], old @free)
+        and identical(@free[row], Creature { ..latest.animal, position: spot, motion: :drifting })
     }
   }
 
@@ -305,8 +309,9 @@ pub fn Dive.put_back(edit self) {
   claim identical(self, Dive { ..old self, free: @free, specimens: @specimens })
 
   if not @can_shut_lid() { return }
-  sealed = @specimens.pop() else return
-  position = barriers.release_point(sealed.animal.species, @arm.pose().jar)
+  species = @specimens.last()?.animal.species else return
+  position = barriers.release_point(species, @arm.pose().jar) else return
+  sealed = @specimens.remove(@specimens.size - 1)
 
   // The report lists the free animals in this order, which is that of their ids.
   index = @free.find_where(other => other.id > sealed.animal.id) else @free.size

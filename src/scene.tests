@@ -123,3 +123,28 @@ test "both brackets show for an animal that's pressed into a corner of the sea" 
   (opening, closing) = (place_of('[', frame), place_of(']', frame))
   expect position.x - 8.0 < opening.x < position.x < closing.x < position.x + 8.0
 }
+
+// Returns how far from the middle of the mouth each character of the lid is, toward one lip or the
+// other. The lips themselves are left out.
+fn lid_of(dive: Dive) -> List<F64> {
+  places_of(glass, dive)
+    .map(place => dive.arm.pose().jar.to_local(place))
+    .filter(local => (local.x - jar.depth).abs() < 1.2 and local.y.abs() < 7.0)
+    .map(local => local.y)
+}
+
+test "the lid is drawn right across the mouth as it shuts, and its leaves then slide evenly apart" {
+  var dive = empty_sea(each(Arm.new(), Arm.new(10.0, 70.0, 45.0), Arm.new(50.0, -50.0, 0.0)))
+  expect lid_of(dive).is_empty() and dive.shut_lid() == :missed
+  for tick in 0..=30 {
+    (lid, opening) = (lid_of(dive), 8.5 * F64(tick) / 30.0)
+    expect lid.all(across => across.abs() > opening - 1.2)
+    for step in -6..=6 {
+      if F64(step.abs()) >= opening + 0.5 or tick == 0 {
+        expect lid.any(across => (across - F64(step)).abs() < 1.2)
+      }
+    }
+
+    dive.tick()
+  }
+}

@@ -1025,3 +1025,18 @@ test "B does nothing where it would leave the animal in the jar, and works once 
   expect game.frame_after(right.repeat(7)) == 640 and game.jars_after("") == no_jars
   expect game.frame_after(",") == 639 and game.jars_after("") == squid_jar
 }
+
+test "after a miss, the lid is drawn across the mouth, then open in the middle, then not at all" {
+  var game = Game {}
+  _ = game.press("\r")
+
+  // The mouth faces right, and runs down column 48 between the lips in rows 8 and 13.
+  for (ticks, rows) in [(0, [9, 10, 11, 12]), (15, [9, 12]), (30, List<Int>())] {
+    game.run_to(ticks)
+    lid = game.drawn_in(:true_color).filter(drawn => {
+      drawn.style.color == :rgb(205, 235, 245) and drawn.place.0 == 48 and 8 < drawn.place.1 < 13
+    })
+
+    expect lid.map(drawn => drawn.place.1) == rows
+  }
+}

@@ -1040,3 +1040,37 @@ test "after a miss, the lid is drawn across the mouth, then open in the middle, 
     expect lid.map(drawn => drawn.place.1) == rows
   }
 }
+
+test "B leaves the arm turning" {
+  var game = Game {}
+  game.play_to(squid_catch + [(320, "s")], 330)
+  expect game.jars_after("b") == no_jars
+  for ticks in 331..=350 {
+    angle = game.app.dive.arm.motor(:shoulder).angle
+    expect game.wait(tick).contains("shoulder A ---|>-- S creep") and game.app.dive.ticks == ticks
+    expect (game.app.dive.arm.motor(:shoulder).angle - angle).is_near(-5.0 / 20.0, 0.01)
+  }
+}
+
+test "each key of a dive does its own job and no other, with every joint turning and a jar full" {
+  var game = Game {}
+  game.play_to(squid_catch + [(320, "sddjjj")], 323)
+  key = each(dive_keys)
+  var expected = copy game.app.dive
+  match key {
+    "a" => expected.arm.push_lever(:shoulder, :anticlockwise)
+    "s" => expected.arm.push_lever(:shoulder, :clockwise)
+    "d" => expected.arm.push_lever(:elbow, :anticlockwise)
+    "f" => expected.arm.push_lever(:elbow, :clockwise)
+    "j" => expected.arm.push_lever(:wrist, :anticlockwise)
+    "k" => expected.arm.push_lever(:wrist, :clockwise)
+    " " => expected.arm.stop()
+    "\r" => expect expected.shut_lid() == :missed
+    "b" => expected.put_back()
+    else => {}
+  }
+
+  _ = game.press(key)
+  expect onlooker.is_same(game.app.dive, expected)
+  expect (game.app.stage is :paused) == ["p", "q", "Q", escape].has(key)
+}

@@ -11,7 +11,8 @@ with luck and skill toward you.
 It needs a terminal of at least 80 by 24 that can show Braille characters, and grows to fill a
 larger one. It sends some hundreds of kilobytes a second at 80 by 24, and a large window needs
 megabytes a second. On a slow terminal or link, the whole game slows down, battery and all, and skips
-nothing. If the link freezes, the dive waits for it, and your keys still count.
+nothing. If the link freezes, the dive waits for it, and your keys still count. The game can't tell
+what ssh or tmux has taken and not yet shown, so a link with a large buffer can still lag behind it.
 
 ## Playing
 | Key | What it does |
@@ -128,7 +129,7 @@ screens pass on those decisions truly.
 - The replay. Its frames, its moments and its keys are compared with an onlooker who keeps every
   frame of random dives, and its screens with those that the pilot saw.
 - The replay's speed and memory, by `slow/whole_dive.py`, which takes five minutes and is run by
-  hand. After a whole dive, the slowest jump took about 25 ms, and the game used about 25 MB.
+  hand. After a whole dive, the slowest jump took 25 to 65 ms, and the game used about 25 MB.
 - That a dive and a replay wait for the terminal, on simulated links that slow and freeze at random,
   and for a dive on real terminals too, by `test/slow_link.py`.
 - That nothing is drawn in its background's color, which is tried on each screen with 16 colors, 256

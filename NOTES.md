@@ -12,57 +12,67 @@
 7. The specimen list and the map tell what really happened.
 8. No part of an animal is ever more than 3 cm past the sea's edge.
 9. "Wholly inside. Press Enter!" shows exactly when Enter would catch.
-10. The game says that a squeeze stopped the arm only if one did in the last two seconds, and then
-    always does, unless the prompt or the lid's news is showing.
-11. A map never blames a dart on water whose change was within that animal's tolerance, and the
-    record behind it always blames the animal's own cell.
-12. A catch's listed time, and what the battery showed as its lid shut, add up to 4:00.
+10. "Arm stopped: the jar is squeezing an animal. Back away." shows for two seconds of battery from
+    the latest squeeze, and at no other time. It takes the place of the alarm gauge or the line
+    about silt. The prompt and the lid's news come first, and the two seconds run on behind them.
+11. A map blames a dart on a cell only if that cell's own change exceeded the animal's tolerance in
+    the tick when the dart began. The record behind the map always blames the animal's own cell.
+12. A catch's listed time, which rounds down, and what the battery showed as its lid shut, add up
+    to 4:00.
 13. However you reach a frame of a replay, it shows the dive just as it was then.
 14. Every dart, miss, lost chance and catch has exactly one moment, and nothing else has any.
 15. Watching a replay never catches anything, or changes the list, the score or a map.
-16. Putting a specimen back changes no other jar.
+16. B either changes nothing, or empties the latest sealed jar and no other. The animal's center
+    goes straight out from the middle of the mouth, by the most whole centimeters from 0 to 10 that
+    rule 8 allows. If it allows none, B does nothing.
 17. The score is always the sum of the points in the sealed jars.
-18. However slow the terminal, the pilot loses no more than a second of the dive unseen: it's never
-    further than that ahead of what the terminal has taken.
+18. However slow the terminal, the pilot loses no more than a second of the dive unseen. A dive, or
+    a replay that's playing, has no tick until the terminal has taken the last frame. It then
+    carries on by itself, and doesn't hurry to catch up. A frame counts as taken once it's written.
 19. Nothing is drawn in its own background's color, on any screen and with any number of colors.
-20. B either puts the animal's center outside the jar or at its mouth, or changes nothing.
 
 ## Other rules
-- An animal's own cell is the 4 cm square that its center is in. Its body is a circle.
+
+### The water and the animals
+- An animal's body is a circle.
 - The water's change is how far the flow in a cell is from that cell's average over about the last
   half second. So a strong, steady current frightens nothing.
-- If two animals are wholly inside when the lid shuts, the jar keeps the deeper one, and the other
-  stays where it is.
-- A miss costs no jar.
+- A steady tide circles each site. It never frightens anything.
+- A dart lasts a second, and heads away from the jar's base.
 - The glass is solid. The arm and the hull aren't, so animals pass beside them and each other.
 - Water runs through the glass, so the tide can hold an animal against a jar that's still.
-- The sea's edges turn animals back, but give 3 cm when the glass presses one against them. If it
-  would press one further, that's a squeeze: the whole arm stops and lets go of its levers. The
-  dotted guide needn't foresee it.
-- After a squeeze, the line under the scene reads "Arm stopped: the jar is squeezing an animal. Back
-  away." for two seconds of battery from the latest one, in place of the alarm gauge or the line
-  about silt. That time runs on behind the prompt and the lid's news.
+- The sea's edges turn animals back, but give when the glass presses one against them. If it would
+  press one further than rule 8 allows, that's a squeeze, and the arm lets go of all its levers.
+
+### The controls and the screen
+- A joint lets go of its lever at its end stop, or when the jar meets the seabed.
 - An end stop, the seabed and Space aren't squeezes. But the arm coasts for a moment after Space,
   and a squeeze that cuts that short is reported like any other.
+- If two animals are wholly inside when the lid shuts, the jar keeps the deeper one, and the other
+  stays where it is.
+- Shutting the lid squirts water out of the mouth. It can't be shut again until it has opened.
+- The battery runs down with time alone. It waits during a pause, and while the terminal is too
+  small. The fifth catch ends the dive only once its jar has been stowed.
 - The alarm gauge is for the animal nearest the jar's mouth. It shows the change in its water as a
   share of its tolerance, rounded up to a twelfth, and calls it uneasy above a half.
-- A dart lasts a second, and heads away from the jar's base.
-- Shutting the lid squirts water out of the mouth. The lid then takes 1.5 seconds to open, during
-  which it can't be shut again, and isn't solid.
-- A joint lets go of its lever at its end stop, or when the jar meets the seabed.
-- A steady tide circles each site. It never frightens anything.
-- The battery runs down with time alone. It waits during a pause, and while the terminal is too
-  small. The dive also ends when the fifth jar has been stowed.
-- A dive, or a replay that's playing, has no tick until the terminal has taken the last frame. It
-  then carries on by itself, and doesn't hurry to catch up. Keys work meanwhile. A frame counts as
-  taken once it's written, even if ssh or tmux is still holding it.
 - With 16 colors, the scene's background is black, so silt shows by its stipple alone.
+
+### Putting back
+- B does nothing during a pause, or outside a dive.
+- It stirs no water, takes no time and moves nothing else. It has no message, whether or not it works.
+- The animal is drifting, even if it was sealed in mid-dart. If it's partly past an edge, the next
+  tick moves it back into the sea.
+- It keeps its darts and its map, and both carry on. The move out of the jar adds nothing to the map
+  or its key.
+- Unless it's caught again, the report treats it as not caught. A later catch has its own time, silt
+  and points.
+
+### The report
+- The list gives each catch's time from the start of the dive.
 - A map covers the times when its animal was within 28 cm of the mouth, darting, or in water faster
   than any tide. It has arrows in the animal's own cell and the eight round it. A current helped if
   it ran the way from the animal to the jar's middle at the time, and spoiled the catch if it ran the
-  other way or caused a dart. A cell is blamed for a dart only if its own change exceeded the
-  species' tolerance in the tick when that began. Each cell shows a current that caused a dart, or
-  else its fastest.
+  other way or caused a dart. Each cell shows a current that caused a dart, or else its fastest.
 - A map's key adds up how far its animal went with the water, toward the jar and away. Water that
   ran on while the glass, an edge or a dart held the animal back doesn't count.
 - A specimen's map shows the jar where its lid shut. Any other shows it where it was when the animal
@@ -72,31 +82,17 @@
   map until the program quits.
 - Q's two seconds on the report begin when the terminal has taken that, and run on behind a replay,
   where Q still goes back. Ctrl-C always quits, and so does Q while the terminal is too small.
-- The list gives each catch's time from the start of the dive, rounded down to a second.
 - Nothing is saved between dives.
 
-## Putting back
-- B empties the latest sealed jar. It does nothing when there's none, while the lid is opening after
-  a catch or a miss, during a pause, or outside a dive.
-- The animal is at once in the sea, with its center 10 cm straight out from the middle of the mouth,
-  or nearer by as few whole centimeters as rule 8 needs. It's drifting, even if it was sealed in
-  mid-dart. If it's partly past an edge, the next tick moves it back into the sea.
-- If rule 8 leaves it no room even at the middle of the mouth, B does nothing, with no message.
-- It stirs no water, takes no time, moves nothing else, and has no message or moment.
-- The animal keeps its darts and its map, and both carry on. The move out of the jar adds nothing to
-  the map or its key.
-- Unless it's caught again, the report treats it as not caught, and lists it where it would have
-  been if it had never been sealed. A later catch has its own time, silt and points.
-
-## The replay
+### The replay
 - Frame N is the dive after N ticks and any keys pressed before the next. The last frame is the dive
   as it ended, so its glass is never green. Pauses leave no trace.
-- It opens stopped at the selected animal's first moment, or at frame 0 if that has none. If two
-  moments share that frame, the line shows the first, and Down goes to the second.
+- It opens stopped, and at frame 0 if the selected animal has no moment. If two moments share the
+  frame that it opens at, the line shows the first, and Down goes to the second.
 - Playing stops at the last frame, and waits while the terminal is too small. Left, Right, comma,
   period, Up and Down all stop it, even when they have nowhere to go. Tab doesn't.
 - The line shows the followed animal's latest moment at or before the frame. One that Up or Down
-  chose stays until the frame or the animal changes. Of two in one frame, the dart comes first.
+  chose stays until the frame or the animal changes.
 - From a frame that's past the moment on the line, Up goes back to that moment.
 - Brackets mark the followed animal while it's free, even in silt. At the screen's edge, a bracket
   moves in to stay in sight.
@@ -111,5 +107,4 @@
 - A lost chance is at the first of an unbroken run of frames in which Enter would have caught that
   animal, unless the run ends in its catch. The last frame is in no run. Of two animals that are
   wholly inside, only the deeper has the chance.
-- A moment's time rounds down. A catch keeps its moment, with the points that it earned then, even
-  if its specimen is put back.
+- A moment's time rounds down. A catch's moment has the points that it earned then.

@@ -1,6 +1,7 @@
 import ./arm { Joint }
 import ./autopilot
 import ./onlooker
+import ./pilot { push_any_lever }
 
 fn Dive.run(edit self, seconds: Int) {
   for _ in 0..seconds * sea.ticks_per_second { @tick() }
@@ -383,9 +384,7 @@ test "random keys never squeeze an animal into the glass, or more than 3 cm past
   for seed in 0..16 {
     var dive = crowded_edges(), rng = random.new(seed)
     for _ in 0..600 {
-      if rng.chance(0.2) {
-        dive.arm.push_lever(Joint.all[rng.below(3)], arm.Turn.all[rng.below(2)])
-      }
+      if rng.chance(0.2) { push_any_lever(edit dive.arm, edit rng) }
 
       before = dive.in_jar_frame()
       dive.tick()

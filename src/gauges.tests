@@ -1,9 +1,9 @@
 import random { Rng }
 import ./app { App }
-import ./arm { Turn }
 import ./barriers
 import ./creature { Species }
 import ./dive { add_animal, add_silt, cornering, empty_sea, stalking }
+import ./pilot { push_any_lever }
 import ./sea { vec }
 
 fn notice_in(app: App) -> Text {
@@ -62,11 +62,9 @@ test "the battery's bar empties as its clock runs down" {
 
 // The pilot mostly bears down with the shoulder. Now and then a salp turns up in the jar, or silt
 // hides every animal.
-fn fumble(edit app: App, edit rng: Rng) {
+fn bear_down(edit app: App, edit rng: Rng) {
   if rng.chance(0.06) { app.dive.arm.push_lever(:shoulder, :clockwise) }
-  if rng.chance(0.04) {
-    app.dive.arm.push_lever(Joint.all[rng.below(3)], Turn.all[rng.below(2)])
-  }
+  if rng.chance(0.04) { push_any_lever(edit app.dive.arm, edit rng) }
 
   if rng.chance(0.03) { app.dive.arm.stop() }
   if rng.chance(0.01) { app.shut_lid() }
@@ -86,7 +84,7 @@ test "the line tells of a squeeze exactly while one is recent, behind only the l
     var app = App { site: 1, dive: cornering(Species.all[seed % 5]), stage: :diving }
     var rng = random.new(seed), stops = List<Int>()
     for now in 1..=400 {
-      fumble(edit app, edit rng)
+      bear_down(edit app, edit rng)
       var unhindered = copy app.dive.arm
       had_levers = levers_held(unhindered)
       unhindered.tick()

@@ -3,14 +3,9 @@ import ./arm { Turn }
 import ./creature
 import ./dive { add_animal, add_silt, empty_sea }
 import ./gauges
+import ./pilot { Script, approach, skip_to, squid_catch }
 import ./report
 import ./sea { vec }
-
-// Keys, each with the number of ticks after which it's typed.
-type Script = List<(Size, Text)>
-
-// This brings the jar round the glass squid, which is wholly inside from frame 281.
-const approach: Script = [(0, "sd"), (140, "f"), (190, "d")]
 
 fn App.type_keys(edit self, keys: Str) {
   for key in keys.chars {
@@ -21,10 +16,6 @@ fn App.type_keys(edit self, keys: Str) {
       @dive.arm.push_lever(Joint.all[index / 2], Turn.all[index % 2])
     }
   }
-}
-
-fn App.run_to(edit self, ticks: Size) {
-  while @dive.ticks < ticks { @tick() }
 }
 
 // Ends the dive, and returns the frame and the line of each moment, for each row of the list.
@@ -42,11 +33,11 @@ fn App.told(edit self) -> List<List<Text>> {
 fn told_at_site_1(script: Script, end: Size) -> List<List<Text>> {
   var app = App.new(1)
   for (ticks, keys) in script {
-    app.run_to(ticks)
+    skip_to(edit app, ticks)
     app.type_keys(keys)
   }
 
-  app.run_to(end)
+  skip_to(edit app, end)
   app.told()
 }
 
@@ -90,7 +81,7 @@ test "an animal that's sealed in the frame that it darts has that dart, and then
   while app.dive.free[0].darts == 0 { app.tick() }
   now = app.dive.ticks
   app.shut_lid()
-  app.run_to(30)
+  skip_to(edit app, 30)
   expect app.told() == [
     [
       "{now}: 0:00 Glass squid darted after wrist rush.",
@@ -151,7 +142,7 @@ test "a tied miss goes to the animal that's higher in the list, as a later catch
     return
   }
 
-  app.run_to(30)
+  skip_to(edit app, 30)
   dive.move_to(edit app.dive, 1, vec(5.0, 0.0))
   expect app.dive.shut_lid() == :caught(:sea_angel)
   misses = app.told().map(lines => lines.filter(line => line.contains("missed")))
@@ -183,10 +174,10 @@ test "only the deeper of two has the chance, and it's lost if the other is then 
   var app = App { site: 1, dive: empty_sea() }
   add_animal(edit app.dive, :salp, vec(9.0, 0.0))
   add_animal(edit app.dive, :sea_angel, vec(12.0, 0.0))
-  app.run_to(10)
+  skip_to(edit app, 10)
   dive.move_to(edit app.dive, 1, vec(5.0, 0.0))
   app.shut_lid()
-  app.run_to(12)
+  skip_to(edit app, 12)
   expect app.told() == [
     ["10: 0:00 Sea angel was sealed: 40 points."],
     ["0: 0:00 Salp could have been caught for 0.50 s."],
@@ -195,7 +186,7 @@ test "only the deeper of two has the chance, and it's lost if the other is then 
 
 test "a catch keeps its moment when it's put back, and a second catch or chance has its own" {
   set_time_limit(120s)
-  undone: Script = approach + [(290, "\r "), (320, "b")]
+  undone: Script = squid_catch + [(320, "b")]
   first = "290: 0:14 Glass squid was sealed: 60 points."
   expect told_at_site_1(undone, 320) == only_in_row(1, [first])
   expect told_at_site_1(undone + [(1100, "\r")], 1200)[0]
@@ -208,7 +199,7 @@ test "an animal can be missed in the very frame that it's put back" {
   var app = App { site: 1, dive: empty_sea() }
   add_animal(edit app.dive, :moon_jelly, vec(9.0, 0.0))
   app.shut_lid()
-  app.run_to(30)
+  skip_to(edit app, 30)
   app.type_keys("b\r")
   expect app.told()
     == [["0: 0:00 Moon jelly was sealed: 10 points.", "30: 0:01 Moon jelly was missed by 16.0 cm."]]

@@ -1,9 +1,10 @@
 // Plays dives for tests, and keeps every frame whole, as the game can't afford to.
 import random { Rng }
 import ./app { App }
-import ./arm { Joint, Turn }
+import ./arm { Joint }
 import ./creature { Species }
 import ./dive { Dive, add_animal }
+import ./pilot { push_any_lever }
 import ./sea { vec }
 
 // `app` is the game at its report.
@@ -22,9 +23,7 @@ fn crowded(edit rng: Rng) -> App {
 
 // Presses one frame's keys, of which there are often several. Enter is likelier as an animal darts.
 fn fumble(edit app: App, edit rng: Rng, haste: F64) {
-  while rng.chance(haste) {
-    app.dive.arm.push_lever(Joint.all[rng.below(3)], Turn.all[rng.below(2)])
-  }
+  while rng.chance(haste) { push_any_lever(edit app.dive.arm, edit rng) }
 
   if rng.chance(0.03) { app.dive.arm.stop() }
   is_flustered = app.dive.free.any(animal => animal.has_just_darted())

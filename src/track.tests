@@ -1,6 +1,6 @@
 import random
-import ./arm { Joint, Turn }
 import ./dive { Dive, add_animal }
+import ./pilot { push_any_lever }
 import ./sea { vec }
 import ./water { Paddle }
 
@@ -98,9 +98,7 @@ fn Sighting.carried(self) -> F64 {
 fn watch(edit dive: Dive, index: Size, seed: Int) -> List<Sighting> {
   var rng = random.new(seed), covered = List<Sighting>()
   for _ in 0..400 {
-    if rng.chance(0.2) {
-      dive.arm.push_lever(Joint.all[rng.below(3)], Turn.all[rng.below(2)])
-    }
+    if rng.chance(0.2) { push_any_lever(edit dive.arm, edit rng) }
 
     (position, motion) = (dive.free[index].position, dive.free[index].motion)
     dive.tick()
@@ -202,9 +200,7 @@ test "a current is credited with no more than an animal really moved, and all of
     var dive = hemmed_in(site), rng = random.new(site)
     for _ in 0..400 {
       // The pilot is idle in a third of these dives.
-      if rng.chance(0.1 * F64(site % 3)) {
-        dive.arm.push_lever(Joint.all[rng.below(3)], Turn.all[rng.below(2)])
-      }
+      if rng.chance(0.1 * F64(site % 3)) { push_any_lever(edit dive.arm, edit rng) }
 
       before = dive.free.map(was => (was.position, was.track.toward, was.track.away))
       dive.tick()

@@ -4,6 +4,7 @@ import extra/tui
 import ./autopilot
 import ./dive { Dive }
 import ./onlooker
+import ./pilot { Script, approach, skip_to, squid_catch }
 
 type Game {
   app: App = App { ..App.new(1), stage: :diving },
@@ -361,24 +362,14 @@ const right = "\x1b[C"
 const left = "\x1b[D"
 const escape = "\x1b"
 
-// Keys, each with the number of ticks after which it's typed.
-type Script = List<(Size, Text)>
-
-// At site 1, this brings the jar round the glass squid, which is wholly inside from tick 281.
-const approach: Script = [(0, "sd"), (140, "f"), (190, "d")]
-
-fn Game.run_to(edit self, ticks: Size) {
-  while @app.dive.ticks < ticks { @app.tick() }
-}
-
 // Plays the dive that has begun, as far as `end` ticks.
 fn Game.play_to(edit self, script: Script, end: Size) {
   for (ticks, keys) in script {
-    @run_to(ticks)
+    skip_to(edit @app, ticks)
     _ = @press(keys)
   }
 
-  @run_to(end)
+  skip_to(edit @app, end)
 }
 
 // Plays the dive that has begun, and ends it after `end` ticks.
@@ -550,7 +541,7 @@ fn Game.told_after(edit self, keys: Str) -> (Size, Text) { (@frame_after(keys), 
 test "the replay opens at a catch, and the frame before has it all still to do" {
   var game = Game {}
   for (ticks, keys) in approach + [(290, "\r")] {
-    game.run_to(ticks)
+    skip_to(edit game.app, ticks)
     _ = game.press("p")
     game.session.advance(each(0s, 1h))
     _ = game.press("p" + keys)
@@ -599,7 +590,7 @@ test "two moments in one frame are visited in turn, the dart first" {
 test "a whole dive can be stepped through, and the next dive's replay has none of it" {
   set_time_limit(120s)
   var game = Game {}
-  game.run_to(4800)
+  skip_to(edit game.app, 4800)
   expect game.screen().contains("The battery is flat.")
   expect game.frame_after("v") == 0 and game.screen().contains(" 4:00 ")
   expect game.frame_after(right.repeat(239)) == 4780
@@ -681,8 +672,6 @@ test "the briefing and the dive's bottom line give B, and all of each fits" {
     == " Tap again for faster   Space stops   Enter shuts lid   B puts back   P pauses"
 }
 
-const squid_catch: Script = approach + [(290, "\r ")]
-
 const no_jars = "[ ][ ][ ][ ][ ]    Score 0"
 const squid_jar = "[*][ ][ ][ ][ ]    Score 60"
 
@@ -711,7 +700,7 @@ test "once the lid is open, B puts the specimen back, with no message, and it's 
   var game = Game {}
   game.play_to(squid_catch, 319)
   expect game.jars_after("b") == squid_jar
-  game.run_to(320)
+  skip_to(edit game.app, 320)
   expect game.jars_after("") == squid_jar
   expect game.jars_after(each("b", "B")) == no_jars and is_gauge(game.notice_line())
   squid = game.app.dive.free[1].position
@@ -757,7 +746,7 @@ test "an animal that was sealed in mid-dart is put back drifting, and keeps that
   game.play_to(approach + [(300, "aaa"), (305, "\r "), (400, "b")], 400)
   for ticks in 401..=420 {
     start = game.app.dive.free[1].position
-    game.run_to(ticks)
+    skip_to(edit game.app, ticks)
     squid = game.app.dive.free[1]
     drift = game.app.dive.flow_at(start).velocity / 20.0
     expect squid.motion is :drifting and (squid.position - start - drift).length() < 1e-9
@@ -793,9 +782,9 @@ test "a second catch has its own silt and points, and the first one's moment kee
   dive.add_animal(edit game.app.dive, :glass_squid, sea.vec(9.0, 0.0))
   dive.add_silt(edit game.app.dive, sea.vec(9.0, 0.0))
   expect game.jars_after("\r") == "[*][ ][ ][ ][ ]    Score 30"
-  game.run_to(60)
+  skip_to(edit game.app, 60)
   expect game.jars_after("b") == no_jars
-  game.run_to(600)
+  skip_to(edit game.app, 600)
   dive.move_to(edit game.app.dive, 0, sea.vec(9.0, 0.0))
   expect game.jars_after("\r") == squid_jar
   game.play([], 610)
@@ -807,7 +796,7 @@ test "a second catch has its own silt and points, and the first one's moment kee
 test "the fifth catch is final, however often B is pressed" {
   var game = playing(dive.empty_sea())
   for index, species in creature.Species.all {
-    game.run_to(30 * index)
+    skip_to(edit game.app, 30 * index)
     dive.add_animal(edit game.app.dive, species, sea.vec(9.0, 0.0))
     _ = game.press("\r")
   }
@@ -893,13 +882,13 @@ test "with any palette, nothing has its background's color in silt of any thickn
   set_time_limit(120s)
   var game = Game {}
   _ = game.press("sss")
-  game.run_to(40)
+  skip_to(edit game.app, 40)
   game.expect_all_visible()
   _ = game.press(" a")
   dive.fill_with_silt(edit game.app.dive)
   while game.app.dive.silt.murk_at(sea.vec(80.0, 38.0)) > 0.05 {
     game.expect_all_visible()
-    game.run_to(game.app.dive.ticks + 10)
+    skip_to(edit game.app, game.app.dive.ticks + 10)
   }
 }
 
@@ -924,12 +913,12 @@ test "with any palette, the glass turns green when an animal is wholly inside" {
 fn about_to_end(ending: dive.Ending) -> Game {
   var game = Game {}
   if ending is :battery_flat {
-    game.run_to(dive.battery_ticks - 1)
+    skip_to(edit game.app, dive.battery_ticks - 1)
   } else {
     for index, species in creature.Species.all {
       dive.add_animal(edit game.app.dive, species, sea.vec(9.0, 0.0))
       game.app.shut_lid()
-      game.run_to(30 * index + if index < 4 { 30 } else { 29 })
+      skip_to(edit game.app, 30 * index + if index < 4 { 30 } else { 29 })
     }
   }
 
@@ -1032,7 +1021,7 @@ test "after a miss, the lid is drawn across the mouth, then open in the middle, 
 
   // The mouth faces right, and runs down column 48 between the lips in rows 8 and 13.
   for (ticks, rows) in [(0, [9, 10, 11, 12]), (15, [9, 12]), (30, List<Int>())] {
-    game.run_to(ticks)
+    skip_to(edit game.app, ticks)
     lid = game.drawn_in(:true_color).filter(drawn => {
       drawn.style.color == :rgb(205, 235, 245) and drawn.place.0 == 48 and 8 < drawn.place.1 < 13
     })

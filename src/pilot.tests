@@ -1,0 +1,22 @@
+// What a pilot does in the tests of several modules.
+import random { Rng }
+import ./app { App }
+import ./arm { Arm, Joint, Turn }
+
+// Keys, each with the number of ticks after which it's typed.
+pub type Script = List<(Size, Text)>
+
+// At site 1, this brings the jar round the glass squid, which is wholly inside from tick 281.
+pub const approach: Script = [(0, "sd"), (140, "f"), (190, "d")]
+
+// The squid's jar has been stowed by tick 320.
+pub const squid_catch: Script = approach + [(290, "\r ")]
+
+// Runs the dive on, with no screen, until it has had this many ticks.
+pub fn skip_to(edit app: App, ticks: Size) {
+  while app.dive.ticks < ticks { app.tick() }
+}
+
+pub fn push_any_lever(edit driven: Arm, edit rng: Rng) {
+  driven.push_lever(Joint.all[rng.below(3)], Turn.all[rng.below(2)])
+}

@@ -3,6 +3,44 @@ import ./autopilot
 import ./onlooker
 import ./pilot { push_any_lever }
 
+// Only this module can set up a dive, so other modules' tests do it through its pub helpers.
+pub fn empty_sea(start: Arm = Arm.new()) -> Dive {
+  Dive { ..Dive.new(0), arm: start, water: Water.still(), free: [] }
+}
+
+// Adds an animal at a point in the sea.
+pub fn add_animal_at(edit dive: Dive, species: Species, position: Vec) {
+  dive.free.push(Creature { id: dive.free.size + dive.specimens.size, species, position })
+}
+
+// Adds an animal at a point in the jar's frame.
+pub fn add_animal(edit dive: Dive, species: Species, local: Vec) {
+  add_animal_at(edit dive, species, dive.arm.pose().jar.to_sea(local))
+}
+
+pub fn move_to(edit dive: Dive, index: Size, local: Vec) {
+  dive.free[index].position = dive.arm.pose().jar.to_sea(local)
+}
+
+fn Dive.raise_clouds(edit self, positions: [Vec]) {
+  clouds = positions.map(position => Paddle { position, velocity: vec(100.0, 0.0) })
+  for _ in 0..5 { @silt.tick(Water.still(), clouds) }
+}
+
+// Raises a small cloud at a point in the jar's frame.
+pub fn add_silt(edit dive: Dive, local: Vec) {
+  dive.raise_clouds([dive.arm.pose().jar.to_sea(local)])
+}
+
+// Fills the whole sea with silt that can't be seen through.
+pub fn fill_with_silt(edit dive: Dive) {
+  dive.raise_clouds(field.all_cells().map(cell => cell.middle()))
+}
+
+fn Dive.in_jar_frame(self) -> List<Vec> {
+  @free.map(animal => @arm.pose().jar.to_local(animal.position))
+}
+
 fn Dive.run(edit self, seconds: Int) {
   for _ in 0..seconds * sea.ticks_per_second { @tick() }
 }
@@ -62,69 +100,43 @@ test "nothing darts while the arm is still" {
   expect dive.free.all(animal => animal.darts == 0)
 }
 
-fn Dive.in_jar_frame(self) -> List<Vec> {
-  @free.map(animal => @arm.pose().jar.to_local(animal.position))
-}
-
-// Adds an animal at a point in the jar's frame.
-fn Dive.place(edit self, species: Species, local: Vec) {
-  id = @free.size + @specimens.size
-  @free.push(Creature { id, species, position: @arm.pose().jar.to_sea(local) })
-}
-
 fn is_within_glass(local: Vec) -> Bool { 0.0 < local.x < 19.0 and local.y.abs() < 8.5 }
+
+// Ticks, and returns how many animals went in or out of the jar, which must all be by its mouth.
+fn Dive.tick_counting_crossings(edit self) -> Size {
+  before = @in_jar_frame()
+  @tick()
+  var crossings = 0
+  for index, after in @in_jar_frame() {
+    if is_within_glass(before[index]) != is_within_glass(after) {
+      expect max(before[index].x, after.x) >= 19.0 and min(before[index].x, after.x) > 10.0
+      crossings += 1
+    }
+  }
+
+  crossings
+}
 
 test "however the arm thrashes, animals get in and out only by the mouth" {
   var crossings = 0
   for site in 0..20 {
     var dive = Dive.new(site), rng = random.new(site)
-    dive.place(:salp, vec(8.0, 0.0))
-    dive.place(:moon_jelly, vec(26.0, 0.0))
-    for side in [-14.0, 14.0] { dive.place(:salp, vec(10.0, side)) }
+    add_animal(edit dive, :salp, vec(8.0, 0.0))
+    add_animal(edit dive, :moon_jelly, vec(26.0, 0.0))
+    for side in [-14.0, 14.0] { add_animal(edit dive, :salp, vec(10.0, side)) }
     for tick in 0..120 {
       if tick % 30 == 0 { dive.thrash(edit rng) }
-      before = dive.in_jar_frame()
-      dive.tick()
-      for index, after in dive.in_jar_frame() {
-        if is_within_glass(before[index]) != is_within_glass(after) {
-          expect max(before[index].x, after.x) >= 19.0 and min(before[index].x, after.x) > 10.0
-          crossings += 1
-        }
-      }
+      crossings += dive.tick_counting_crossings()
     }
   }
 
   expect crossings >= 10
 }
 
-pub fn empty_sea(start: Arm = Arm.new()) -> Dive {
-  Dive { ..Dive.new(0), arm: start, water: Water.still(), free: [] }
-}
-
-// Only this module can set up a dive, so other modules' tests do it through these.
-pub fn add_animal(edit dive: Dive, species: Species, local: Vec) { dive.place(species, local) }
-
-pub fn move_to(edit dive: Dive, index: Size, local: Vec) {
-  dive.free[index].position = dive.arm.pose().jar.to_sea(local)
-}
-
-// Raises a small cloud at a point in the jar's frame.
-pub fn add_silt(edit dive: Dive, local: Vec) {
-  cloud = Paddle { position: dive.arm.pose().jar.to_sea(local), velocity: vec(100.0, 0.0) }
-  for _ in 0..5 { dive.silt.tick(Water.still(), [cloud]) }
-}
-
-// Fills the whole sea with silt that can't be seen through.
-pub fn fill_with_silt(edit dive: Dive) {
-  clouds =
-    field.all_cells().map(cell => Paddle { position: cell.middle(), velocity: vec(100.0, 0.0) })
-  for _ in 0..5 { dive.silt.tick(Water.still(), clouds) }
-}
-
 test "the lid catches an animal that's wholly inside, whichever way the jar points" {
   var dive = empty_sea(Arm.new(each(-40.0, 10.0), each(-30.0, 70.0), each(-90.0, 0.0, 45.0)))
   species = each(Species.all)
-  dive.place(species, vec(18.99 - species.radius, 8.49 - species.radius))
+  add_animal(edit dive, species, vec(18.99 - species.radius, 8.49 - species.radius))
   expect dive.shut_lid() == :caught(species)
   expect dive.free.is_empty() and dive.specimens.map(sealed => sealed.animal.species) == [species]
 }
@@ -132,16 +144,16 @@ test "the lid catches an animal that's wholly inside, whichever way the jar poin
 test "an animal that sticks out by a hair is missed, and the jar isn't used up" {
   var dive = empty_sea()
   species = each(Species.all)
-  dive.place(species, vec(19.01 - species.radius, 0.0))
+  add_animal(edit dive, species, vec(19.01 - species.radius, 0.0))
   expect dive.shut_lid() == :missed
   expect dive.free.size == 1 and dive.specimens.is_empty()
 }
 
 test "of two that are inside, the jar keeps the deeper" {
   var dive = empty_sea()
-  dive.place(:salp, vec(13.0, 0.0))
-  dive.place(:sea_angel, vec(6.0, 0.0))
-  dive.place(:comb_jelly, vec(12.0, 0.0))
+  add_animal(edit dive, :salp, vec(13.0, 0.0))
+  add_animal(edit dive, :sea_angel, vec(6.0, 0.0))
+  add_animal(edit dive, :comb_jelly, vec(12.0, 0.0))
   expect dive.shut_lid() == :caught(:sea_angel)
   expect dive.free.map(animal => animal.species) == [:salp, :comb_jelly]
 }
@@ -150,7 +162,7 @@ test "the lid has to open before it can shut again" {
   var dive = empty_sea()
   expect dive.shut_lid() == :missed
   for _ in 1..lid_ticks { dive.tick() }
-  dive.place(:salp, vec(8.0, 0.0))
+  add_animal(edit dive, :salp, vec(8.0, 0.0))
   expect dive.shut_lid() == :not_ready
   dive.tick()
   expect dive.shut_lid() == :caught(:salp)
@@ -158,7 +170,7 @@ test "the lid has to open before it can shut again" {
 
 test "a miss squirts the animal away from the jar" {
   var dive = empty_sea()
-  dive.place(:moon_jelly, vec(18.0, 0.0))
+  add_animal(edit dive, :moon_jelly, vec(18.0, 0.0))
   _ = dive.shut_lid()
   dive.run(3)
   expect dive.in_jar_frame()[0].x > 22.0
@@ -170,7 +182,7 @@ test "the battery lasts four minutes, and then nothing moves or is caught" {
   expect dive.ending() is none
   dive.run(1)
   expect dive.ending() == :battery_flat
-  dive.place(:salp, vec(8.0, 0.0))
+  add_animal(edit dive, :salp, vec(8.0, 0.0))
   dive.arm.push_lever(:wrist, :clockwise)
   pose = dive.arm.pose()
   dive.run(1)
@@ -181,20 +193,20 @@ test "the dive ends when the fifth jar has been stowed" {
   var dive = empty_sea()
   for species in Species.all {
     expect dive.ending() is none
-    dive.place(species, vec(8.0, 0.0))
+    add_animal(edit dive, species, vec(8.0, 0.0))
     expect dive.shut_lid() == :caught(species)
     dive.run(2)
   }
 
   expect dive.ending() == :jars_full and dive.score() == 160
-  dive.place(:salp, vec(8.0, 0.0))
+  add_animal(edit dive, :salp, vec(8.0, 0.0))
   expect dive.shut_lid() == :not_ready
 }
 
 // The shoulder will swing the jar mouth first at an animal that's 16 cm ahead of it.
 pub fn stalking(species: Species, notch: Int) -> Dive {
   var dive = empty_sea(Arm.new(50.0, 0.0, -102.0))
-  dive.free.push(Creature { species, position: arm.shoulder_mount + sea.heading(95.0) * 45.0 })
+  add_animal_at(edit dive, species, arm.shoulder_mount + sea.heading(95.0) * 45.0)
   for _ in 0..notch { dive.arm.push_lever(:shoulder, :clockwise) }
   dive
 }
@@ -234,7 +246,7 @@ test "a dart heads straight away from the jar's base" {
 test "a sweep of the arm behind an animal wafts it toward the jar" {
   var dive = empty_sea(Arm.new(50.0, -30.0, -100.0))
   start = vec(65.0, 34.0)
-  dive.free.push(Creature { species: :salp, position: start })
+  add_animal_at(edit dive, :salp, start)
   for _ in 0..2 { dive.arm.push_lever(:shoulder, :clockwise) }
   dive.run(4)
   dive.arm.stop()
@@ -277,9 +289,8 @@ test "a sweep raises silt only near the seabed, and a creep doesn't even there" 
 
 test "a specimen that's sealed in with silt is worth half" {
   var dive = empty_sea()
-  cloud = Paddle { position: dive.arm.pose().jar.middle(), velocity: vec(100.0, 0.0) }
-  for _ in 0..5 { dive.silt.tick(Water.still(), [cloud]) }
-  dive.place(:comb_jelly, vec(9.5, 0.0))
+  add_silt(edit dive, vec(9.5, 0.0))
+  add_animal(edit dive, :comb_jelly, vec(9.5, 0.0))
   expect dive.shut_lid() == :caught(:comb_jelly) and dive.score() == 15
 }
 
@@ -333,7 +344,7 @@ fn Dive.is_clear_of_glass(self, animal: Creature) -> Bool {
 // Turning the shoulder clockwise will bring the jar down on an animal that lies on the seabed.
 pub fn cornering(species: Species) -> Dive {
   var dive = empty_sea(Arm.new(-78.0, 0.0, -7.0))
-  dive.free.push(Creature { species, position: vec(133.0, species.radius) })
+  add_animal_at(edit dive, species, vec(133.0, species.radius))
   dive
 }
 
@@ -360,7 +371,8 @@ test "an edge stops a darting animal, with all of it still in the sea" {
   )
 
   var dive = empty_sea()
-  dive.free.push(Creature { species: :salp, position, motion: :darting(direction, 20) })
+  add_animal_at(edit dive, :salp, position)
+  dive.free[0].motion = :darting(direction, 20)
   dive.run(1)
   expect past_edge(dive.free[0]).is_near(0.0, 1e-9)
 }
@@ -371,7 +383,7 @@ fn crowded_edges() -> Dive {
   for index in 0..15 {
     species = Species.all[index % 5]
     for y in [species.radius, sea.height - species.radius] {
-      dive.free.push(Creature { species, position: vec(10.0 + 10.0 * F64(index), y) })
+      add_animal_at(edit dive, species, vec(10.0 + 10.0 * F64(index), y))
     }
   }
 
@@ -386,15 +398,9 @@ test "random keys never squeeze an animal into the glass, or more than 3 cm past
     for _ in 0..600 {
       if rng.chance(0.2) { push_any_lever(edit dive.arm, edit rng) }
 
-      before = dive.in_jar_frame()
-      dive.tick()
+      _ = dive.tick_counting_crossings()
       expect dive.free.all(animal => past_edge(animal) <= 3.0 and dive.is_clear_of_glass(animal))
       hard_squeezes += dive.free.count(animal => past_edge(animal) > 2.5)
-      for index, after in dive.in_jar_frame() {
-        if is_within_glass(before[index]) != is_within_glass(after) {
-          expect max(before[index].x, after.x) >= 19.0 and min(before[index].x, after.x) > 10.0
-        }
-      }
     }
   }
 
@@ -403,7 +409,7 @@ test "random keys never squeeze an animal into the glass, or more than 3 cm past
 
 // Seals a new animal, and waits for the lid to open.
 fn Dive.collect(edit self, species: Species) {
-  @place(species, vec(8.0, 0.0))
+  add_animal(edit self, species, vec(8.0, 0.0))
   expect @shut_lid() == :caught(species)
   for _ in 0..lid_ticks { @tick() }
 }

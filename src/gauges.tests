@@ -2,7 +2,7 @@ import random { Rng }
 import ./app { App }
 import ./barriers
 import ./creature { Species }
-import ./dive { add_animal, add_silt, cornering, empty_sea, stalking }
+import ./dive { add_animal, add_animal_at, add_silt, cornering, empty_sea, stalking }
 import ./pilot { push_any_lever }
 import ./sea { vec }
 
@@ -131,7 +131,7 @@ fn levers_held(driven: Arm) -> Int { Joint.all.count(joint => driven.motor(joint
 test "a jar that isn't moving hasn't been stopped, even with an animal pinned beneath it" {
   var dive = empty_sea(Arm.new(-90.0, 0.0, 0.0))
   at = dive.arm.pose().jar
-  add_animal(edit dive, :salp, at.to_local(vec(at.middle().x, 1.6)))
+  add_animal_at(edit dive, :salp, vec(at.middle().x, 1.6))
   expect barriers.is_pinned(dive.free[0], at, at)
   dive.tick()
   expect notice_line(dive).starts_with("Nearest: Salp")

@@ -1,5 +1,5 @@
 import ./creature { Species }
-import ./dive { add_animal, empty_sea, fill_with_silt }
+import ./dive { add_animal, add_animal_at, empty_sea, fill_with_silt }
 
 // Here a character is 1 cm wide and 2 cm tall.
 fn scene_of(dive: Dive) -> Frame {
@@ -118,7 +118,7 @@ test "brackets hug the followed animal and no other, even in silt" {
 test "both brackets show for an animal that's pressed into a corner of the sea" {
   var dive = empty_sea(), frame = Frame.new((80, 20))
   position = vec(each(1.5, 158.5), each(1.5, 74.5))
-  add_animal(edit dive, :salp, dive.arm.pose().jar.to_local(position))
+  add_animal_at(edit dive, :salp, position)
   draw(edit frame, dive, :true_color, dive.free[0].id)
   (opening, closing) = (place_of('[', frame), place_of(']', frame))
   expect position.x - 8.0 < opening.x < position.x < closing.x < position.x + 8.0

@@ -1,5 +1,5 @@
 import random
-import ./dive { Dive, add_animal }
+import ./dive { Dive, add_animal, add_animal_at }
 import ./pilot { push_any_lever }
 import ./sea { vec }
 import ./water { Paddle }
@@ -187,7 +187,7 @@ fn hemmed_in(site: Int) -> Dive {
   }
 
   for corner in [vec(5.0, 5.0), vec(155.0, 5.0), vec(5.0, 71.0), vec(155.0, 71.0)] {
-    add_animal(edit dive, :salp, dive.arm.pose().jar.to_local(corner))
+    add_animal_at(edit dive, :salp, corner)
   }
 
   dive

@@ -1,7 +1,7 @@
 import ./arm { Joint }
 import ./autopilot
 import ./onlooker
-import ./pilot { push_any_lever }
+import ./pilot { push_any_lever, with_jars }
 
 // Only this module can set up a dive, so other modules' tests do it through its pub helpers.
 pub fn empty_sea(start: Arm = Arm.new()) -> Dive {
@@ -190,14 +190,7 @@ test "the battery lasts four minutes, and then nothing moves or is caught" {
 }
 
 test "the dive ends when the fifth jar has been stowed" {
-  var dive = empty_sea()
-  for species in Species.all {
-    expect dive.ending() is none
-    add_animal(edit dive, species, vec(8.0, 0.0))
-    expect dive.shut_lid() == :caught(species)
-    dive.run(2)
-  }
-
+  var dive = with_jars(empty_sea(), Species.all, ticks_each: 40).dive
   expect dive.ending() == :jars_full and dive.score() == 160
   add_animal(edit dive, :salp, vec(8.0, 0.0))
   expect dive.shut_lid() == :not_ready
@@ -407,16 +400,8 @@ test "random keys never squeeze an animal into the glass, or more than 3 cm past
   expect hard_squeezes >= 10
 }
 
-// Seals a new animal, and waits for the lid to open.
-fn Dive.collect(edit self, species: Species) {
-  add_animal(edit self, species, vec(8.0, 0.0))
-  expect @shut_lid() == :caught(species)
-  for _ in 0..lid_ticks { @tick() }
-}
-
 test "putting back empties only the latest jar, and leaves all else in the sea as it was" {
-  var dive = Dive.new(1)
-  for species in [Species.salp, :glass_squid, :moon_jelly, :sea_angel] { dive.collect(species) }
+  var dive = with_jars(Dive.new(1), [:salp, :glass_squid, :moon_jelly, :sea_angel]).dive
   for _ in 0..3 { dive.arm.push_lever(:wrist, :anticlockwise) }
   for _ in 0..8 { dive.tick() }
   for score in [90, 80, 20, 0] {
@@ -438,9 +423,8 @@ fn Dive.ignores_put_back(self) -> Bool {
 }
 
 test "nothing is put back from empty jars, while the lid opens after a miss, or after the dive" {
-  var dive = Dive.new(1)
-  expect dive.ignores_put_back()
-  dive.collect(:salp)
+  expect Dive.new(1).ignores_put_back()
+  var dive = with_jars(Dive.new(1), [:salp]).dive
   expect dive.shut_lid() == :missed
   for _ in 0..lid_ticks {
     expect dive.ignores_put_back()
@@ -461,8 +445,7 @@ test "a specimen is put back nearer if 10 cm out is too far into the seabed, or 
     (Arm.new(0.0, -106.0, -74.0), 10.0, 3.21),
   )
 
-  var dive = empty_sea(held)
-  dive.collect(:moon_jelly)
+  var dive = with_jars(empty_sea(held), [:moon_jelly]).dive
   dive.put_back()
   expect dive.specimens.is_empty()
   expect (dive.free[0].position - vec(held.pose().jar.base.x, height)).length() < 0.01
@@ -470,9 +453,8 @@ test "a specimen is put back nearer if 10 cm out is too far into the seabed, or 
 }
 
 test "a specimen stays sealed if an edge leaves it no room even at the mouth" {
-  var dive = empty_sea(each(Arm.new(0.0, -140.0, -40.0), Arm.new(10.0, -10.0, 0.0)))
-  dive.collect(:moon_jelly)
-  expect dive.ignores_put_back()
+  held = each(Arm.new(0.0, -140.0, -40.0), Arm.new(10.0, -10.0, 0.0))
+  expect with_jars(empty_sea(held), [:moon_jelly]).dive.ignores_put_back()
 }
 
 // Returns arms at even steps from end stop to end stop, apart from those that the seabed rules out.
@@ -488,8 +470,8 @@ fn reachable_arms() -> List<Arm> {
 }
 
 test "wherever the jar is, B puts a specimen outside it, as far out as has room, or does nothing" {
-  var stocked = empty_sea(), shortened = 0, refused = 0
-  stocked.collect(each(Species.all))
+  stocked = with_jars(empty_sea(), [each(Species.all)]).dive
+  var shortened = 0, refused = 0
   for held in reachable_arms() {
     var dive = Dive { ..stocked, arm: held }
     at_mouth = Creature { ..stocked.specimens[0].animal, position: held.pose().jar.mouth() }

@@ -1,6 +1,7 @@
 import extra/tui { Frame }
 import ./dive { add_animal, add_silt, empty_sea }
 import ./creature { Species }
+import ./pilot { seal, with_jars }
 import ./sea { vec }
 
 fn lines(dive: Dive) -> List<Text> {
@@ -12,12 +13,10 @@ test "the list has each catch's time, points and silt, and then those that got a
   var dive = empty_sea()
   add_animal(edit dive, :moon_jelly, vec(-30.0, 20.0))
   for _ in 0..41 { dive.tick() }
-  add_animal(edit dive, :glass_squid, vec(9.0, 0.0))
-  _ = dive.shut_lid()
+  seal(edit dive, :glass_squid)
   for _ in 41..1220 { dive.tick() }
-  add_animal(edit dive, :moon_jelly, vec(9.0, 0.0))
   add_silt(edit dive, vec(9.0, 0.0))
-  _ = dive.shut_lid()
+  seal(edit dive, :moon_jelly)
   for _ in 0..40 { dive.tick() }
   dive.surface()
 
@@ -27,13 +26,8 @@ test "the list has each catch's time, points and silt, and then those that got a
 }
 
 test "five catches are listed in order, under a headline that says the jars are full" {
-  var dive = empty_sea()
-  for species in [Species.sea_angel, :moon_jelly, :glass_squid, :salp, :comb_jelly] {
-    add_animal(edit dive, species, vec(9.0, 0.0))
-    _ = dive.shut_lid()
-    for _ in 0..40 { dive.tick() }
-  }
-
+  catches = [Species.sea_angel, :moon_jelly, :glass_squid, :salp, :comb_jelly]
+  dive = with_jars(empty_sea(), catches, ticks_each: 40).dive
   expect headline(1, dive) == "Every jar is full! Site 1: 5 specimens, 160 points."
   expect lines(dive) == [
     "1 Sea angel   0:00 40 clear",
@@ -47,9 +41,8 @@ test "five catches are listed in order, under a headline that says the jars are 
 // Returns the battery's line and the list's, for a salp that's caught at once.
 fn catch_now(dive: Dive) -> (Text, Text) {
   var trial = copy dive, frame = Frame.new((80, 1))
-  add_animal(edit trial, :salp, vec(9.0, 0.0))
   gauges.draw_supplies(edit frame, trial)
-  expect trial.shut_lid() == :caught(:salp)
+  seal(edit trial, :salp)
   (frame.text(), lines(trial)[0])
 }
 

@@ -4,7 +4,7 @@ import extra/tui
 import ./autopilot
 import ./dive { Dive }
 import ./onlooker
-import ./pilot { Script, approach, skip_to, squid_catch }
+import ./pilot { Script, approach, seal, skip_to, squid_catch, with_jars }
 
 type Game {
   app: App = App { ..App.new(1), stage: :diving },
@@ -164,12 +164,9 @@ test "a pause hides the prompt, since Enter does nothing then" {
 }
 
 test "the prompt shows, and the glass is green, exactly when Enter catches" {
-  var game = playing(dive.empty_sea())
   (earlier_catches, is_lid_open) = (each(0, 4), each(true, false))
-  for _ in 0..earlier_catches {
-    dive.add_animal(edit game.app.dive, :salp, sea.vec(9.0, 0.0))
-    game.app.shut_lid()
-    for _ in 0..dive.lid_ticks { game.app.tick() }
+  var game = Game {
+    app: with_jars(dive.empty_sea(), List.filled(earlier_catches, creature.Species.salp)),
   }
 
   if not is_lid_open { _ = game.press("\r") }
@@ -794,13 +791,9 @@ test "a second catch has its own silt and points, and the first one's moment kee
 }
 
 test "the fifth catch is final, however often B is pressed" {
-  var game = playing(dive.empty_sea())
-  for index, species in creature.Species.all {
-    skip_to(edit game.app, 30 * index)
-    dive.add_animal(edit game.app.dive, species, sea.vec(9.0, 0.0))
-    _ = game.press("\r")
-  }
-
+  var game = Game { app: with_jars(dive.empty_sea(), creature.Species.all[..4]) }
+  dive.add_animal(edit game.app.dive, :glass_squid, sea.vec(9.0, 0.0))
+  _ = game.press("\r")
   for _ in 0..30 {
     expect game.jars_after("b") == "[*][*][*][*][*]    Score 160"
     game.session.advance(tick)
@@ -915,11 +908,9 @@ fn about_to_end(ending: dive.Ending) -> Game {
   if ending is :battery_flat {
     skip_to(edit game.app, dive.battery_ticks - 1)
   } else {
-    for index, species in creature.Species.all {
-      dive.add_animal(edit game.app.dive, species, sea.vec(9.0, 0.0))
-      game.app.shut_lid()
-      skip_to(edit game.app, 30 * index + if index < 4 { 30 } else { 29 })
-    }
+    game.app = with_jars(Dive.new(1), creature.Species.all[..4])
+    seal(edit game.app.dive, :glass_squid)
+    skip_to(edit game.app, 149)
   }
 
   game

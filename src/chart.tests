@@ -2,24 +2,23 @@
 import ./autopilot
 import ./dive { Dive, add_animal, empty_sea }
 import ./jar { Jar }
+import ./readback
 
 // A column and a row.
 type Spot = (Int, Int)
 
-data Glyph { symbol: Char, color: tui.Color }
+data Mark { symbol: Char, color: tui.Color }
 
 // A map as it was drawn, and the part of the sea that it ought to show, at `scale` dots to a
 // centimeter.
-data Sheet { glyphs: Map<Spot, Glyph>, size: Vec, middle: Vec, scale: F64 }
+data Sheet { glyphs: Map<Spot, Mark>, size: Vec, middle: Vec, scale: F64 }
 
 fn Sheet.of(entry: Entry, shown_jar: Jar, columns: Int, rows: Int, shows_streaks: Bool) -> Sheet {
-  var frame = Frame.new((columns, rows)), glyphs = Map<Spot, Glyph>()
+  var frame = Frame.new((columns, rows)), glyphs = Map<Spot, Mark>()
   draw(edit frame, entry, shows_streaks)
-  for row, runs in frame.runs() {
-    line = runs.flat_map(run => run.text.char_list()
-      .map(symbol => Glyph { symbol, color: run.style.color }))
-    for column, glyph in line {
-      if glyph.symbol != ' ' { glyphs[(column, row)] = glyph }
+  for glyph in readback.glyphs(frame) {
+    if glyph.symbol != ' ' {
+      glyphs[glyph.spot()] = Mark { symbol: glyph.symbol, color: glyph.style.color }
     }
   }
 
@@ -45,7 +44,7 @@ fn Sheet.dots_in(self, ink: Tint) -> List<Spot> {
     .filter(spot => is_dots(@glyphs[spot]) and @glyphs[spot].color == picture.color_of(ink))
 }
 
-fn is_dots(glyph: Glyph) -> Bool { glyph.symbol is '⠁'..='⣿' }
+fn is_dots(glyph: Mark) -> Bool { glyph.symbol is '⠁'..='⣿' }
 
 const compass = [
   (vec(1.0, 0.0), '→', '⇒'),
@@ -59,9 +58,9 @@ const compass = [
 ]
 
 // Returns all that should be on the map apart from dots. Each kind of mark hides those before it.
-fn Sheet.due_marks(self, entry: Entry) -> Map<Spot, Glyph> {
+fn Sheet.due_marks(self, entry: Entry) -> Map<Spot, Mark> {
   record = entry.animal().track
-  var marks = Map<Spot, Glyph>()
+  var marks = Map<Spot, Mark>()
   for mapped in record.currents.entry_list()
       .sorted_by(mapped => (mapped.value.effect is :startled, mapped.value.velocity.length())) {
     (_, helped, spoiled) = compass.max_by(
@@ -81,7 +80,7 @@ fn Sheet.due_marks(self, entry: Entry) -> Map<Spot, Glyph> {
   marks
 }
 
-fn inked(symbol: Char, ink: Tint) -> Glyph { Glyph { symbol, color: picture.color_of(ink) } }
+fn inked(symbol: Char, ink: Tint) -> Mark { Mark { symbol, color: picture.color_of(ink) } }
 
 // Expects something drawn all along each line, and dots of this ink nowhere else.
 fn Sheet.expect_lines(self, lines: [(Vec, Vec)], ink: Tint) {

@@ -1,5 +1,6 @@
 import ./creature { Species }
 import ./dive { add_animal, add_animal_at, empty_sea, fill_with_silt }
+import ./readback
 
 // Here a character is 1 cm wide and 2 cm tall.
 fn scene_of(dive: Dive) -> Frame {
@@ -10,16 +11,8 @@ fn scene_of(dive: Dive) -> Frame {
 
 // Returns the middle of each character of this ink.
 fn places_of(ink: Tint, dive: Dive) -> List<Vec> {
-  var places = List<Vec>()
-  for row, runs in scene_of(dive).runs() {
-    for column, color in runs.flat_map(run => List.filled(run.text.char_count(), run.style.color)) {
-      if color == picture.color_of(ink) {
-        places.push(vec(F64(column) + 0.5, 75.0 - 2.0 * F64(row)))
-      }
-    }
-  }
-
-  places
+  readback.glyphs_in(ink, scene_of(dive))
+    .map(glyph => vec(F64(glyph.column) + 0.5, 75.0 - 2.0 * F64(glyph.row)))
 }
 
 test "each animal is drawn at the place and the size that the lid judges it by" {
@@ -46,11 +39,7 @@ test "the glass is drawn where the lid takes it to be" {
 
 // Returns the characters of this ink, in reading order.
 fn text_in(ink: Tint, dive: Dive) -> Text {
-  scene_of(dive)
-    .runs()
-    .flat_map(runs => runs.filter(run => run.style.color == picture.color_of(ink)))
-    .map(run => copy run.text)
-    .join("")
+  readback.glyphs_in(ink, scene_of(dive)).map(glyph => "{glyph.symbol}").join("")
 }
 
 test "silt that can't be seen through hides all of an animal, and none of the glass or the arm" {
@@ -93,15 +82,10 @@ test "the guide dots the path that the mouth will take in the next four seconds"
 
 // Returns the middle of the one character that's this symbol.
 fn place_of(symbol: Char, frame: Frame) -> Vec {
-  expect frame.text().count("{symbol}") == 1
-  for row, line in frame.text().lines() {
-    if line.char_list().find(symbol) is some(column) {
-      across = vec(F64(column) + 0.5, F64(row) + 0.5) / vec(F64(frame.columns), F64(frame.rows))
-      return vec(160.0 * across.x, 76.0 - 80.0 * across.y)
-    }
-  }
-
-  panic("it's on some line")
+  [found] = readback.glyphs(frame).filter(glyph => glyph.symbol == symbol)
+    else panic("{symbol} isn't there just once")
+  across = (vec(F64(found.column), F64(found.row)) + 0.5) / vec(F64(frame.columns), F64(frame.rows))
+  vec(160.0 * across.x, 76.0 - 80.0 * across.y)
 }
 
 test "brackets hug the followed animal and no other, even in silt" {

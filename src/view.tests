@@ -5,6 +5,7 @@ import ./autopilot
 import ./dive { Dive }
 import ./onlooker
 import ./pilot { Script, approach, seal, skip_to, squid_catch, with_jars }
+import ./readback { Glyph }
 
 type Game {
   app: App = App { ..App.new(1), stage: :diving },
@@ -178,8 +179,7 @@ test "the prompt shows, and the glass is green, exactly when Enter catches" {
 
   catches = is_inside and is_lid_open
   expect game.screen().contains(prompt) == catches
-  green = tui.Color.rgb(110, 255, 120)
-  expect game.frame().runs().any(row => row.any(run => run.style.color == green)) == catches
+  expect (game.count_in(picture.tint(110.0, 255.0, 120.0)) > 0) == catches
   expect game.press("\r").count("[*]") == earlier_catches + if catches { 1 } else { 0 }
   expect not game.screen().contains(prompt)
 }
@@ -382,12 +382,7 @@ fn played(script: Script, end: Size) -> Game {
 }
 
 // Counts the characters that are in this ink.
-fn Game.count_in(edit self, ink: Tint) -> Int {
-  @frame()
-    .runs()
-    .flat_map(runs => runs.filter(run => run.style.color == picture.color_of(ink)))
-    .sum(run => run.text.char_count())
-}
+fn Game.count_in(edit self, ink: Tint) -> Int { readback.glyphs_in(ink, @frame()).size }
 
 fn Game.has_streaks(edit self) -> Bool {
   has_key_line = @screen().contains("⠔ the water at its fastest")
@@ -803,28 +798,19 @@ test "the fifth catch is final, however often B is pressed" {
   expect game.app.dive.ticks == 150
 }
 
-// A character that isn't a space, with the colors that a terminal gives it.
-data Drawn { place: (Int, Int), symbol: Char, style: Style }
-
-// Returns what a terminal with this palette shows, once it's been sent the screen.
-fn Game.drawn_in(edit self, palette: ColorSupport) -> List<Drawn> {
+// Returns all but the spaces that a terminal with this palette shows, once it's been sent the
+// screen.
+fn Game.drawn_in(edit self, palette: ColorSupport) -> List<Glyph> {
   @palette = palette
   sent = @frame()
-  var display = tui.Display.new(tui.Modes { palette }), drawn = List<Drawn>()
+  var display = tui.Display.new(tui.Modes { palette })
   var terminal = tui.Pane.new(sent.columns, sent.rows, 0)
   _ = terminal.push(display.draw(sent).bytes)
-  for row, runs in terminal.frame(0).runs() {
-    cells = runs.flat_map(run => run.text.char_list().map(symbol => (symbol, run.style)))
-    for column, (symbol, style) in cells {
-      if symbol != ' ' { drawn.push(Drawn { place: (column, row), symbol, style }) }
-    }
-  }
-
-  drawn
+  readback.glyphs(terminal.frame(0)).filter(glyph => glyph.symbol != ' ')
 }
 
 // The terminal's usual text color and its usual background are two colors.
-fn Drawn.is_visible(self) -> Bool { @style.color != @style.background or @style.color is :usual }
+fn Glyph.is_visible(self) -> Bool { @style.color != @style.background or @style.color is :usual }
 
 test "with 16 colors, all of the guide can be seen" {
   var game = played([(0, "sd")], 120)
@@ -832,9 +818,9 @@ test "with 16 colors, all of the guide can be seen" {
   expect game.frame_after("v" + left.repeat(6) + right.repeat(frame / 20)) == frame
   guide = game.drawn_in(:true_color)
     .filter(drawn => drawn.style.color == :rgb(84, 150, 150))
-    .map(drawn => drawn.place)
+    .map(drawn => drawn.spot())
   expect guide.size == size
-  expect game.drawn_in(:ansi16).count(drawn => guide.has(drawn.place) and drawn.is_visible())
+  expect game.drawn_in(:ansi16).count(drawn => guide.has(drawn.spot()) and drawn.is_visible())
     == size
 }
 
@@ -891,7 +877,7 @@ test "with any palette, the glass turns green when an animal is wholly inside" {
   game.play_to(approach, 281)
   glass = game.drawn_in(:true_color)
     .filter(drawn => drawn.style.color == :rgb(110, 255, 120))
-    .map(drawn => drawn.place)
+    .map(drawn => drawn.spot())
   green: tui.Color = match palette {
     :ansi16 => :numbered(10)
     :ansi256 => :numbered(84)
@@ -899,7 +885,7 @@ test "with any palette, the glass turns green when an animal is wholly inside" {
   }
 
   shown = game.drawn_in(palette).filter(drawn => drawn.style.color == green and drawn.is_visible())
-  expect glass.size > 10 and glass.all(place => shown.any(drawn => drawn.place == place))
+  expect glass.size > 10 and glass.all(place => shown.any(drawn => drawn.spot() == place))
 }
 
 // Returns the game in the last tick before a dive ends by itself.
@@ -1014,10 +1000,10 @@ test "after a miss, the lid is drawn across the mouth, then open in the middle, 
   for (ticks, rows) in [(0, [9, 10, 11, 12]), (15, [9, 12]), (30, List<Int>())] {
     skip_to(edit game.app, ticks)
     lid = game.drawn_in(:true_color).filter(drawn => {
-      drawn.style.color == :rgb(205, 235, 245) and drawn.place.0 == 48 and 8 < drawn.place.1 < 13
+      drawn.style.color == :rgb(205, 235, 245) and drawn.column == 48 and 8 < drawn.row < 13
     })
 
-    expect lid.map(drawn => drawn.place.1) == rows
+    expect lid.map(drawn => drawn.row) == rows
   }
 }
 

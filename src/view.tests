@@ -4,25 +4,11 @@ import extra/tui
 import ./autopilot
 import ./dive { Dive }
 import ./onlooker
-import ./pilot { Script, approach, seal, skip_to, squid_catch, with_jars }
+import ./pilot { Script, approach, seal, squid_catch, with_jars }
 import ./readback { Glyph }
-
-type Game {
-  app: App = App { ..App.new(1), stage: :diving },
-  session: ui.Session = ui.Session.new((80, 24)),
-  palette: ColorSupport = :true_color,
-}
-
-fn Game.frame(edit self) -> Frame {
-  @session.render((edit provider) => with ui.View = edit provider { show(edit @app, @palette) })
-}
-
-fn Game.screen(edit self) -> Text { @frame().text() }
-
-// Returns the text on the screen after these keys are typed.
-fn Game.press(edit self, keys: Str) -> Text {
-  @session.send_keys(keys)
-  @screen()
+import ./view/harness {
+  Game, dive_keys, down, end_key, escape, green_glass, guide_ink, home_key, is_gauge, left, right,
+  up,
 }
 
 test "each pair of keys works its own lever, and Space stops them all" {
@@ -32,16 +18,6 @@ test "each pair of keys works its own lever, and Space stops them all" {
   expect screen.contains("elbow D ---|>>- F sweep")
   expect screen.contains("wrist J <<<|--- K rush")
   expect game.press(" ").count("---|---") == 3
-}
-
-fn Game.wait(edit self, time: Duration) -> Text {
-  _ = @screen()
-  for _ in 0..time.ms() / tick.ms() {
-    @session.advance(tick)
-    _ = @screen()
-  }
-
-  @screen()
 }
 
 test "the picture follows the arm" {
@@ -100,7 +76,7 @@ test "a flat battery brings up the list of what was caught, and its maps" {
   // Each row has a map of its own.
   expect screen.contains("Currents round the comb jelly") and screen.contains("helped: 7 cm")
   expect screen.contains("←") and screen.count("@") == 2
-  squid = game.press("\x1b[B\x1b[B\x1b[B")
+  squid = game.press(down.repeat(3))
   expect squid.contains("Currents round the glass squid") and squid.contains("darted 2 times")
   expect squid.contains("⇐")
 }
@@ -114,7 +90,7 @@ test "the arm's keys don't dismiss the list, but R and N start a fresh dive" {
 }
 
 test "the briefing names each species and costs no battery" {
-  var game = Game { app: App.new(1) }
+  var game = Game.at_briefing()
   screen = game.wait(2s)
   expect creature.Species.all.all(species => screen.contains(species.title))
   expect screen.contains("until it's") and screen.contains("twice to sweep and three")
@@ -122,11 +98,9 @@ test "the briefing names each species and costs no battery" {
 }
 
 test "no keys or terminal size can break a screen" (keys: List<u8>, wider: u8, taller: u8) {
-  var game = Game { app: App.new(1) }
+  var game = Game.at_briefing()
   game.session.resize((78 + Int(wider % 64), 22 + Int(taller % 32)))
-  choices = [
-    "a", "s", "d", "f", "j", "k", " ", "\r", "p", "e", "r", "n", "w", "b", "\x1b[B", "\x1b[F",
-  ]
+  choices = ["a", "s", "d", "f", "j", "k", " ", "\r", "p", "e", "r", "n", "w", "b", down, end_key]
   for key in keys.first_items(12) {
     expect not game.press(choices[key % choices.size]).is_blank()
     game.session.advance(tick)
@@ -152,12 +126,8 @@ test "the keys alone can catch the glass squid, and it's on the list" {
 
 const prompt = "Wholly inside. Press Enter!"
 
-fn playing(take staged: Dive) -> Game {
-  Game { app: App { site: 1, dive: staged, stage: :diving } }
-}
-
 test "a pause hides the prompt, since Enter does nothing then" {
-  var game = playing(dive.empty_sea())
+  var game = Game.in_dive(dive.empty_sea())
   dive.add_animal(edit game.app.dive, :salp, sea.vec(9.0, 0.0))
   expect game.screen().contains(prompt)
   expect not game.press("p\r").contains(prompt) and game.app.dive.specimens.is_empty()
@@ -179,13 +149,13 @@ test "the prompt shows, and the glass is green, exactly when Enter catches" {
 
   catches = is_inside and is_lid_open
   expect game.screen().contains(prompt) == catches
-  expect (game.count_in(picture.tint(110.0, 255.0, 120.0)) > 0) == catches
+  expect (game.count_in(green_glass) > 0) == catches
   expect game.press("\r").count("[*]") == earlier_catches + if catches { 1 } else { 0 }
   expect not game.screen().contains(prompt)
 }
 
 test "a second Enter doesn't turn the news of a catch into a miss, but a later miss is one" {
-  var game = playing(dive.empty_sea())
+  var game = Game.in_dive(dive.empty_sea())
   dive.add_animal(edit game.app.dive, :salp, sea.vec(9.0, 0.0))
   expect game.press("\r\r").contains("Salp sealed.")
   _ = game.wait(1500ms)
@@ -193,7 +163,7 @@ test "a second Enter doesn't turn the news of a catch into a miss, but a later m
 }
 
 test "ending the dive while a jar is being stowed keeps every specimen" {
-  var game = playing(dive.empty_sea())
+  var game = Game.in_dive(dive.empty_sea())
   for _ in 0..2 {
     _ = game.wait(1500ms)
     dive.add_animal(edit game.app.dive, :salp, sea.vec(9.0, 0.0))
@@ -221,12 +191,12 @@ test "each row of the list brings up that animal's own key and map" {
     var map = Frame.new((47, 20))
     chart.draw(edit map, entry, shows_streaks)
     for index, drawn in map.text().lines() { expect screen.lines()[2 + index].contains("│{drawn}") }
-    screen = game.press("\x1b[B")
+    screen = game.press(down)
   }
 }
 
 test "an animal that only the forearm crept past has no map, and the report says why" {
-  var game = playing(dive.empty_sea(arm.Arm.new(0.0, 0.0, 0.0)))
+  var game = Game.in_dive(dive.empty_sea(arm.Arm.new(0.0, 0.0, 0.0)))
   dive.add_animal(edit game.app.dive, :moon_jelly, sea.vec(-12.0, 1.0))
   _ = game.press("a")
   _ = game.wait(1s)
@@ -234,7 +204,7 @@ test "an animal that only the forearm crept past has no map, and the report says
 }
 
 test "the report doesn't deny that the jar came near an animal that drifted just behind it" {
-  var game = playing(dive.empty_sea())
+  var game = Game.in_dive(dive.empty_sea())
 
   // There are 3.5 cm of water between its body and the jar's base.
   dive.add_animal(edit game.app.dive, :moon_jelly, sea.vec(-9.5, 0.0))
@@ -246,28 +216,23 @@ test "the report doesn't deny that the jar came near an animal that drifted just
 
 const squeeze = "Arm stopped: the jar is squeezing an animal. Back away."
 
-fn Game.notice_line(edit self) -> Text { copy @screen().lines()[21].trim() }
-
 // Returns what the line under the scene says after each of the next ticks.
-fn Game.notices(edit self, ticks: Size) -> List<Text> {
+fn Game.next_notices(edit self, ticks: Size) -> List<Text> {
   var lines = List<Text>()
-  _ = @screen()
   for _ in 0..ticks {
-    @session.advance(tick)
+    _ = @wait(tick)
     lines.push(@notice_line())
   }
 
   lines
 }
 
-fn is_gauge(line: Str) -> Bool { line.starts_with("Nearest: ") and line.contains(" alarm ") }
-
 // At site 1, the creeping elbow squeezes a salp against the seabed in tick 535.
 fn just_squeezed() -> Game {
   var game = Game {}
   _ = game.press("d")
-  for _ in 0..533 { game.app.tick() }
-  lines = game.notices(2)
+  game.skip_to(533)
+  lines = game.next_notices(2)
   expect is_gauge(lines[0]) and lines[1] == squeeze
   expect game.app.dive.ticks == 535 and game.screen().contains("elbow D ---|--- F still")
   game
@@ -275,28 +240,28 @@ fn just_squeezed() -> Game {
 
 test "a squeeze is explained for two seconds of battery, however long a pause lasts" {
   var game = just_squeezed()
-  expect game.notices(10) == List<Text>.filled(10, squeeze)
+  expect game.next_notices(10) == List<Text>.filled(10, squeeze)
   if each(false, true) {
     expect game.press("p").contains("Paused")
     game.session.advance(1h)
-    expect game.notices(45) == List<Text>.filled(45, squeeze)
+    expect game.next_notices(45) == List<Text>.filled(45, squeeze)
     _ = game.press("p")
   }
 
-  expect game.notices(29) == List<Text>.filled(29, squeeze)
-  expect is_gauge(game.notices(1)[0]) and game.app.dive.ticks == 575
+  expect game.next_notices(29) == List<Text>.filled(29, squeeze)
+  expect is_gauge(game.next_notices(1)[0]) and game.app.dive.ticks == 575
 }
 
 test "pressing on brings the squeeze's notice back, and backing away doesn't" {
   var game = just_squeezed()
-  _ = game.notices(40)
+  _ = game.wait(2s)
   if each(false, true) {
     _ = game.press("d")
-    expect game.notices(12).all(line => is_gauge(line))
-    expect game.notices(1) == [squeeze] and game.app.dive.ticks == 588
+    expect game.next_notices(12).all(line => is_gauge(line))
+    expect game.next_notices(1) == [squeeze] and game.app.dive.ticks == 588
   } else {
     _ = game.press("f")
-    expect game.notices(60).all(line => is_gauge(line))
+    expect game.next_notices(60).all(line => is_gauge(line))
     expect game.screen().contains("elbow D ---|>-- F creep")
   }
 }
@@ -305,8 +270,8 @@ test "the news of a miss comes before a squeeze, whose two seconds run on behind
   var game = just_squeezed()
   missed = "Missed: nothing was wholly inside."
   expect game.press("\r").contains(missed)
-  expect game.notices(39) == List<Text>.filled(29, missed) + List<Text>.filled(10, squeeze)
-  expect is_gauge(game.notices(1)[0])
+  expect game.next_notices(39) == List<Text>.filled(29, missed) + List<Text>.filled(10, squeeze)
+  expect is_gauge(game.next_notices(1)[0])
 }
 
 test "a new dive doesn't inherit the last one's squeeze" {
@@ -320,69 +285,36 @@ test "neither an end stop nor the seabed is called a squeeze" {
   (key, joint, seconds) = each(("f", Joint.elbow, 5), ("s", Joint.shoulder, 15))
   var game = Game {}
   _ = game.press(key)
-  for _ in 0..(seconds - 1) * 20 { game.app.tick() }
+  game.skip_to((seconds - 1) * 20)
   expect game.app.dive.arm.motor(joint).lever != 0
-  expect not game.notices(40).has(squeeze)
+  expect not game.next_notices(40).has(squeeze)
   expect game.app.dive.arm.motor(joint).lever == 0
 }
 
 test "the lid takes a second and a half to open, and Enter does nothing until then" {
   var game = Game {}
   expect game.press("\r").contains("Missed")
-  _ = game.notices(29)
+  _ = game.wait(tick * 29)
 
   // If this Enter shut the lid, the news would last past the next tick.
   expect game.press("\r").contains("Missed")
-  expect is_gauge(game.notices(1)[0]) and game.app.dive.ticks == 30
+  _ = game.wait(tick)
+  expect is_gauge(game.notice_line()) and game.app.dive.ticks == 30
   expect game.press("\r").contains("Missed")
 }
-
-// Counts the characters that are in the guide's color.
-fn Game.guide_size(edit self) -> Int { @count_in(picture.tint(84.0, 150.0, 150.0)) }
 
 test "a tap brings up the guide before the arm has moved, and Space takes it away" {
   var game = Game {}
 
   // While the arm is still, all of the guide is one dot in the middle of the mouth.
   before = game.screen()
-  expect game.guide_size() == 1
+  expect game.count_in(guide_ink) == 1
 
   // A creep's dots are close together, so they share characters.
   _ = game.press("s")
-  expect game.guide_size() == 4
+  expect game.count_in(guide_ink) == 4
   expect game.press(" ") == before and game.app.dive.ticks == 0
 }
-
-const up = "\x1b[A"
-const down = "\x1b[B"
-const right = "\x1b[C"
-const left = "\x1b[D"
-const escape = "\x1b"
-
-// Plays the dive that has begun, as far as `end` ticks.
-fn Game.play_to(edit self, script: Script, end: Size) {
-  for (ticks, keys) in script {
-    skip_to(edit @app, ticks)
-    _ = @press(keys)
-  }
-
-  skip_to(edit @app, end)
-}
-
-// Plays the dive that has begun, and ends it after `end` ticks.
-fn Game.play(edit self, script: Script, end: Size) {
-  @play_to(script, end)
-  expect @press("pe").contains("You surfaced early.")
-}
-
-fn played(script: Script, end: Size) -> Game {
-  var game = Game {}
-  game.play(script, end)
-  game
-}
-
-// Counts the characters that are in this ink.
-fn Game.count_in(edit self, ink: Tint) -> Int { readback.glyphs_in(ink, @frame()).size }
 
 fn Game.has_streaks(edit self) -> Bool {
   has_key_line = @screen().contains("⠔ the water at its fastest")
@@ -391,7 +323,7 @@ fn Game.has_streaks(edit self) -> Bool {
 }
 
 test "the streaks are hidden until W shows them, for every map and later dives too" {
-  var game = played(approach + [(290, "\r")], 300)
+  var game = Game.at_report(300, typing: approach + [(290, "\r")])
   plain = game.screen()
   expect plain.contains("Currents round the glass squid") and plain.contains("W streaks")
   expect plain.count("@") == 2 and plain.contains("⇒") and not game.has_streaks()
@@ -400,17 +332,11 @@ test "the streaks are hidden until W shows them, for every map and later dives t
 
   expect game.press("w" + down.repeat(3)).contains("round the sea angel") and game.has_streaks()
   _ = game.press("r")
-  game.play([(0, "sss")], 40)
+  game.skip_to(40, typing: [(0, "sss")])
+  game.surface()
   expect game.press(down.repeat(3)).contains("round the sea angel") and game.has_streaks()
   _ = game.press("w")
   expect not game.has_streaks()
-}
-
-// Returns the frame that the replay is at after these keys.
-fn Game.frame_after(edit self, keys: Str) -> Size {
-  _ = @press(keys)
-  :replaying(watched) = @app.stage else panic("the replay isn't open")
-  watched.frame()
 }
 
 // Returns the frame that the replay is at after this long.
@@ -420,7 +346,7 @@ fn Game.frame_in(edit self, time: Duration) -> Size {
 }
 
 test "a replay steps by a frame or by twenty, and never past either end" {
-  var game = played([(20, "sss")], 23)
+  var game = Game.at_report(23, typing: [(20, "sss")])
   expect game.screen().lines()[23].contains("V replay   W streaks")
   expect game.frame_after("v") == 0 and game.screen().lines()[23].starts_with(" Replay:")
   for (key, frame) in [(",", 0), (".", 1), (right, 21), (right, 23), (".", 23), (",", 22)] {
@@ -433,7 +359,7 @@ test "a replay steps by a frame or by twenty, and never past either end" {
 }
 
 test "Space plays at the dive's own speed, or stops, and playing stops at the last frame" {
-  var game = played([], 50)
+  var game = Game.at_report(50)
   expect game.frame_after("v") == 0 and game.frame_in(1s) == 0
   expect game.press(" ").contains("Space stop") and game.frame_in(1s) == 20
   expect game.press(" ").contains("Space play") and game.frame_in(1s) == 20
@@ -443,7 +369,7 @@ test "Space plays at the dive's own speed, or stops, and playing stops at the la
 }
 
 test "a key that moves stops the playing" {
-  var game = played([], 60)
+  var game = Game.at_report(60)
   _ = game.press("v ")
   expect game.frame_in(1500ms) == 30
   (key, frame) = each((left, 10), (right, 50), (",", 29), (".", 31), (up, 30), (down, 30))
@@ -451,7 +377,7 @@ test "a key that moves stops the playing" {
 }
 
 test "playing waits while the terminal is too small" {
-  var game = played([], 60)
+  var game = Game.at_report(60)
   _ = game.press("v ")
   expect game.frame_in(500ms) == 10
   game.session.resize(each((79, 24), (80, 23)))
@@ -461,7 +387,7 @@ test "playing waits while the terminal is too small" {
 }
 
 test "no key in a replay works the arm or the lid, and the report comes back as it was" {
-  var game = played(approach + [(290, "\r")], 300)
+  var game = Game.at_report(300, typing: approach + [(290, "\r")])
   before = game.frame().runs()
   expect game.frame_after("v,") == 289
   inside = game.frame().runs()
@@ -474,17 +400,8 @@ test "no key in a replay works the arm or the lid, and the report comes back as 
   expect game.frame().runs() == before and not game.session.has_quit()
 }
 
-// Returns the scene's row and column that have the opening bracket.
-fn Game.bracket(edit self) -> (Int, Int)? {
-  for row, line in @screen().lines()[1..21] {
-    if line.char_list().find('[') is some(column) { return (row, column) }
-  }
-
-  none
-}
-
 test "Tab follows each animal of the list in turn, and the report then selects that one" {
-  var game = played(approach + [(290, "\r")], 300)
+  var game = Game.at_report(300, typing: approach + [(290, "\r")])
   expect game.frame_after("v" + ",".repeat(10)) == 280
   :replaying(watched) = copy game.app.stage else panic("the replay is open")
   listed = report.entries(game.app.dive)
@@ -506,7 +423,7 @@ test "Tab follows each animal of the list in turn, and the report then selects t
 }
 
 test "a specimen has brackets only until it's sealed, and Tab doesn't stop the playing" {
-  var game = played(approach + [(290, "\r")], 300)
+  var game = Game.at_report(300, typing: approach + [(290, "\r")])
   expect game.frame_after("v,") == 289
   expect game.bracket() is not none
   expect game.frame_after(".") == 290 and game.bracket() is none
@@ -515,7 +432,7 @@ test "a specimen has brackets only until it's sealed, and Tab doesn't stop the p
 }
 
 test "the line has the followed animal's latest moment, and nothing before its first" {
-  var game = played([(20, "sss")], 23)
+  var game = Game.at_report(23, typing: [(20, "sss")])
   expect game.frame_after(down.repeat(3) + "v") == 23
   expect game.notice_line() == "0:01 Sea angel darted after shoulder rush."
   expect game.frame_after(",") == 22 and game.notice_line() == "Sea angel: nothing yet."
@@ -527,31 +444,29 @@ test "the line has the followed animal's latest moment, and nothing before its f
   expect game.frame_after("\t\t\t") == 23 and game.notice_line() == "Salp: nothing yet."
 }
 
-// Returns the frame and the line under the scene after these keys.
-fn Game.told_after(edit self, keys: Str) -> (Size, Text) { (@frame_after(keys), @notice_line()) }
-
 test "the replay opens at a catch, and the frame before has it all still to do" {
   var game = Game {}
   for (ticks, keys) in approach + [(290, "\r")] {
-    skip_to(edit game.app, ticks)
+    game.skip_to(ticks)
     _ = game.press("p")
     game.session.advance(each(0s, 1h))
     _ = game.press("p" + keys)
   }
 
-  game.play([], 300)
+  game.skip_to(300)
+  game.surface()
   expect game.told_after("v") == (290, "0:14 Glass squid was sealed: 60 points.")
   expect game.screen().contains("3:46    Jars [*][ ][ ][ ][ ]    Score 60")
   expect game.frame_after(up) == 290 and game.frame_after(down) == 290
   expect game.told_after(",") == (289, "Glass squid: nothing yet.")
   expect game.screen().contains("Jars [ ][ ][ ][ ][ ]    Score 0")
-  expect game.count_in(picture.tint(110.0, 255.0, 120.0)) > 10
+  expect game.count_in(green_glass) > 10
   expect game.screen().lines()[23]
     == " Replay:  Space play  ← → 1 s  , . frame  ↑ ↓ moment  Tab animal  V/Q/Esc back"
 }
 
 test "Up and Down go from moment to moment, and Tab keeps the frame" {
-  var game = played(approach + [(300, "aaa")], 400)
+  var game = Game.at_report(400, typing: approach + [(300, "aaa")])
   chance = "0:14 Glass squid could have been caught for 1.25 s."
   dart = "Glass squid darted after shoulder sweep, elbow creep."
   expect game.told_after(down + "v") == (281, chance)
@@ -567,7 +482,7 @@ test "Up and Down go from moment to moment, and Tab keeps the frame" {
 }
 
 test "two moments in one frame are visited in turn, the dart first" {
-  var game = played([(20, "sss"), (23, "\r")], 24)
+  var game = Game.at_report(24, typing: [(20, "sss"), (23, "\r")])
   dart = (23, "0:01 Sea angel darted after shoulder rush.")
   expect game.told_after(down.repeat(3) + "v") == dart
   miss = game.told_after(down)
@@ -582,7 +497,7 @@ test "two moments in one frame are visited in turn, the dart first" {
 test "a whole dive can be stepped through, and the next dive's replay has none of it" {
   set_time_limit(120s)
   var game = Game {}
-  skip_to(edit game.app, 4800)
+  game.skip_to(4800)
   expect game.screen().contains("The battery is flat.")
   expect game.frame_after("v") == 0 and game.screen().contains(" 4:00 ")
   expect game.frame_after(right.repeat(239)) == 4780
@@ -593,7 +508,8 @@ test "a whole dive can be stepped through, and the next dive's replay has none o
   for _ in 0..7 { expect game.told_after("\t").1.ends_with(": nothing yet.") }
 
   _ = game.press("vr")
-  game.play([(0, "\r")], 60)
+  game.skip_to(60, typing: [(0, "\r")])
+  game.surface()
   expect game.frame_after("v" + right.repeat(4)) == 60
   lines = List.filled_by(7, _ => game.told_after("\t").1)
   expect lines.filter(told => not told.ends_with(": nothing yet."))
@@ -643,7 +559,7 @@ test "no keys or terminal size can break a replay, or change the report" (
   wider: u8,
   taller: u8,
 ) {
-  var game = played([(0, "sss\r")], 8)
+  var game = Game.at_report(8, typing: [(0, "sss\r")])
   game.session.resize((80 + Int(wider % 64), 24 + Int(taller % 32)))
   (before, ended) = (game.screen(), copy game.app.dive)
   _ = game.press("v")
@@ -653,11 +569,11 @@ test "no keys or terminal size can break a replay, or change the report" (
     game.session.advance(tick)
   }
 
-  expect game.press("v\x1b[H") == before and onlooker.is_same(game.app.dive, ended)
+  expect game.press("v" + home_key) == before and onlooker.is_same(game.app.dive, ended)
 }
 
 test "the briefing and the dive's bottom line give B, and all of each fits" {
-  var game = Game { app: App.new(1) }
+  var game = Game.at_briefing()
   expect game.screen().lines()[21]
     == "  Space  stop the arm   Enter  shut the lid   B  put last catch back   P  pause"
   expect game.press("b\r").lines()[23]
@@ -690,19 +606,20 @@ const none_caught: List<Text> = [
 
 test "once the lid is open, B puts the specimen back, with no message, and it's listed as before" {
   var game = Game {}
-  game.play_to(squid_catch, 319)
+  game.skip_to(319, typing: squid_catch)
   expect game.jars_after("b") == squid_jar
-  skip_to(edit game.app, 320)
+  game.skip_to(320)
   expect game.jars_after("") == squid_jar
   expect game.jars_after(each("b", "B")) == no_jars and is_gauge(game.notice_line())
   squid = game.app.dive.free[1].position
   expect (squid.x.to_fixed(1), squid.y.to_fixed(1)) == ("132.8", "55.1")
-  game.play([], 400)
+  game.skip_to(400)
+  game.surface()
   expect game.screen().contains(": 0 specimens, 0 points.") and game.listed() == none_caught
 }
 
 test "an animal that's caught again is listed once, and the replay has both catches" {
-  var game = played(squid_catch + [(320, "b"), (1100, "\r")], 1200)
+  var game = Game.at_report(1200, typing: squid_catch + [(320, "b"), (1100, "\r")])
   expect game.listed() == ["1 Glass squid 0:55 60 clear"] + none_caught[..1] + none_caught[2..]
   first = "0:14 Glass squid was sealed: 60 points."
   expect game.told_after("v") == (290, first)
@@ -718,27 +635,29 @@ test "an animal that's caught again is listed once, and the replay has both catc
 test "each B puts back the latest specimen that's left" {
   set_time_limit(120s)
   var game = Game {}
-  game.play_to(squid_catch + [(1700, "\r")], 1740)
+  game.skip_to(1740, typing: squid_catch + [(1700, "\r")])
   expect game.jars_after("") == "[*][*][ ][ ][ ]    Score 90"
   expect game.app.dive.specimens.map(sealed => sealed.animal.id) == [1, 0]
   if each(false, true) {
     expect game.jars_after("b") == squid_jar
-    game.play([], 1760)
+    game.skip_to(1760)
+    game.surface()
     expect game.listed() == ["1 Glass squid 0:14 60 clear"] + none_caught[..1] + none_caught[2..]
   } else {
     expect game.jars_after("bbb") == no_jars
     expect game.app.dive.free[0].position == game.app.dive.free[1].position
-    game.play([], 1760)
+    game.skip_to(1760)
+    game.surface()
     expect game.listed() == none_caught
   }
 }
 
 test "an animal that was sealed in mid-dart is put back drifting, and keeps that dart" {
   var game = Game {}
-  game.play_to(approach + [(300, "aaa"), (305, "\r "), (400, "b")], 400)
+  game.skip_to(400, typing: approach + [(300, "aaa"), (305, "\r "), (400, "b")])
   for ticks in 401..=420 {
     start = game.app.dive.free[1].position
-    skip_to(edit game.app, ticks)
+    game.skip_to(ticks)
     squid = game.app.dive.free[1]
     drift = game.app.dive.flow_at(start).velocity / 20.0
     expect squid.motion is :drifting and (squid.position - start - drift).length() < 1e-9
@@ -759,7 +678,7 @@ test "B does nothing with no specimen, in a pause, on the report or in a replay"
   var game = Game {}
   start = game.screen()
   expect game.press("b") == start and onlooker.is_same(game.app.dive, Dive.new(1))
-  game.play_to(squid_catch, 400)
+  game.skip_to(400, typing: squid_catch)
   for keys in ["p", "e", "v", right.repeat(3), "v"] {
     before = game.press(keys)
     expect game.press("b") == before
@@ -770,16 +689,17 @@ test "B does nothing with no specimen, in a pause, on the report or in a replay"
 }
 
 test "a second catch has its own silt and points, and the first one's moment keeps its own" {
-  var game = playing(dive.empty_sea())
+  var game = Game.in_dive(dive.empty_sea())
   dive.add_animal(edit game.app.dive, :glass_squid, sea.vec(9.0, 0.0))
   dive.add_silt(edit game.app.dive, sea.vec(9.0, 0.0))
   expect game.jars_after("\r") == "[*][ ][ ][ ][ ]    Score 30"
-  skip_to(edit game.app, 60)
+  game.skip_to(60)
   expect game.jars_after("b") == no_jars
-  skip_to(edit game.app, 600)
+  game.skip_to(600)
   dive.move_to(edit game.app.dive, 0, sea.vec(9.0, 0.0))
   expect game.jars_after("\r") == squid_jar
-  game.play([], 610)
+  game.skip_to(610)
+  game.surface()
   expect game.listed() == ["1 Glass squid 0:30 60 clear"]
   expect game.told_after("v") == (0, "0:00 Glass squid was sealed: 30 points.")
   expect game.told_after(down) == (600, "0:30 Glass squid was sealed: 60 points.")
@@ -798,26 +718,15 @@ test "the fifth catch is final, however often B is pressed" {
   expect game.app.dive.ticks == 150
 }
 
-// Returns all but the spaces that a terminal with this palette shows, once it's been sent the
-// screen.
-fn Game.drawn_in(edit self, palette: ColorSupport) -> List<Glyph> {
-  @palette = palette
-  sent = @frame()
-  var display = tui.Display.new(tui.Modes { palette })
-  var terminal = tui.Pane.new(sent.columns, sent.rows, 0)
-  _ = terminal.push(display.draw(sent).bytes)
-  readback.glyphs(terminal.frame(0)).filter(glyph => glyph.symbol != ' ')
-}
-
 // The terminal's usual text color and its usual background are two colors.
 fn Glyph.is_visible(self) -> Bool { @style.color != @style.background or @style.color is :usual }
 
 test "with 16 colors, all of the guide can be seen" {
-  var game = played([(0, "sd")], 120)
+  var game = Game.at_report(120, typing: [(0, "sd")])
   (frame, size) = each((0, 4), (100, 6))
   expect game.frame_after("v" + left.repeat(6) + right.repeat(frame / 20)) == frame
   guide = game.drawn_in(:true_color)
-    .filter(drawn => drawn.style.color == :rgb(84, 150, 150))
+    .filter(drawn => drawn.style.color == picture.color_of(guide_ink))
     .map(drawn => drawn.spot())
   expect guide.size == size
   expect game.drawn_in(:ansi16).count(drawn => guide.has(drawn.spot()) and drawn.is_visible())
@@ -833,7 +742,7 @@ fn Game.expect_all_visible(edit self) {
 
 test "with any palette, nothing on any screen of a random dive has its background's color" {
   set_time_limit(120s)
-  var game = Game { app: App.new(1) }
+  var game = Game.at_briefing()
   game.session.resize(each((80, 24), (131, 37)))
   game.expect_all_visible()
 
@@ -861,22 +770,22 @@ test "with any palette, nothing has its background's color in silt of any thickn
   set_time_limit(120s)
   var game = Game {}
   _ = game.press("sss")
-  skip_to(edit game.app, 40)
+  game.skip_to(40)
   game.expect_all_visible()
   _ = game.press(" a")
   dive.fill_with_silt(edit game.app.dive)
   while game.app.dive.silt.murk_at(sea.vec(80.0, 38.0)) > 0.05 {
     game.expect_all_visible()
-    skip_to(edit game.app, game.app.dive.ticks + 10)
+    game.skip_to(game.app.dive.ticks + 10)
   }
 }
 
 test "with any palette, the glass turns green when an animal is wholly inside" {
   palette = each(ColorSupport.ansi16, ColorSupport.ansi256, ColorSupport.true_color)
   var game = Game {}
-  game.play_to(approach, 281)
+  game.skip_to(281, typing: approach)
   glass = game.drawn_in(:true_color)
-    .filter(drawn => drawn.style.color == :rgb(110, 255, 120))
+    .filter(drawn => drawn.style.color == picture.color_of(green_glass))
     .map(drawn => drawn.spot())
   green: tui.Color = match palette {
     :ansi16 => :numbered(10)
@@ -892,11 +801,11 @@ test "with any palette, the glass turns green when an animal is wholly inside" {
 fn about_to_end(ending: dive.Ending) -> Game {
   var game = Game {}
   if ending is :battery_flat {
-    skip_to(edit game.app, dive.battery_ticks - 1)
+    game.skip_to(dive.battery_ticks - 1)
   } else {
     game.app = with_jars(Dive.new(1), creature.Species.all[..4])
     seal(edit game.app.dive, :glass_squid)
-    skip_to(edit game.app, 149)
+    game.skip_to(149)
   }
 
   game
@@ -922,13 +831,10 @@ test "when a dive ends by itself, Q does nothing for two seconds, and isn't held
 }
 
 test "after E, Q quits at once" {
-  var game = played([], 20)
+  var game = Game.at_report(20)
   _ = game.wait(each(0s, 200ms))
   expect game.quits_at_q()
 }
-
-// The keys that a pilot may be about to press in a dive.
-const dive_keys = ["a", "s", "d", "f", "j", "k", " ", "\r", "b", "p", "e", "q", "Q", escape]
 
 test "no key that was meant for the dive loses its report, in the two seconds after it ends" {
   set_time_limit(120s)
@@ -974,18 +880,19 @@ const straight_up: Script = squid_catch + [(320, "addjj"), (334, "k"), (358, "f"
 
 test "B does nothing where it would leave the animal in the jar, and works once the jar has moved" {
   var game = Game {}
-  game.play_to(straight_up, 500)
+  game.skip_to(500, typing: straight_up)
   (screen, before) = (game.frame().runs(), copy game.app.dive)
   expect game.jars_after("b") == squid_jar
   expect game.frame().runs() == screen and onlooker.is_same(game.app.dive, before)
 
-  game.play_to([(520, "k"), (620, " ")], 640)
+  game.skip_to(640, typing: [(520, "k"), (620, " ")])
   expect game.jars_after("b") == no_jars
   squid = game.app.dive.free[1].position
   expect (game.app.dive.arm.pose().jar.to_local(squid) - sea.vec(29.0, 0.0)).length() < 1e-9
   expect squid.x.is_near(107.65, 0.05) and squid.y.is_near(68.82, 0.05)
 
-  game.play([], 650)
+  game.skip_to(650)
+  game.surface()
   expect game.frame_after("v" + left.repeat(33) + right.repeat(25)) == 500
   expect game.jars_after("") == squid_jar
   expect game.frame_after(right.repeat(7)) == 640 and game.jars_after("") == no_jars
@@ -998,7 +905,7 @@ test "after a miss, the lid is drawn across the mouth, then open in the middle, 
 
   // The mouth faces right, and runs down column 48 between the lips in rows 8 and 13.
   for (ticks, rows) in [(0, [9, 10, 11, 12]), (15, [9, 12]), (30, List<Int>())] {
-    skip_to(edit game.app, ticks)
+    game.skip_to(ticks)
     lid = game.drawn_in(:true_color).filter(drawn => {
       drawn.style.color == :rgb(205, 235, 245) and drawn.column == 48 and 8 < drawn.row < 13
     })
@@ -1009,7 +916,7 @@ test "after a miss, the lid is drawn across the mouth, then open in the middle, 
 
 test "B leaves the arm turning" {
   var game = Game {}
-  game.play_to(squid_catch + [(320, "s")], 330)
+  game.skip_to(330, typing: squid_catch + [(320, "s")])
   expect game.jars_after("b") == no_jars
   for ticks in 331..=350 {
     angle = game.app.dive.arm.motor(:shoulder).angle
@@ -1020,7 +927,7 @@ test "B leaves the arm turning" {
 
 test "each key of a dive does its own job and no other, with every joint turning and a jar full" {
   var game = Game {}
-  game.play_to(squid_catch + [(320, "sddjjj")], 323)
+  game.skip_to(323, typing: squid_catch + [(320, "sddjjj")])
   key = each(dive_keys)
   var expected = copy game.app.dive
   match key {

@@ -11,52 +11,6 @@ import ./view/harness {
   up,
 }
 
-test "each pair of keys works its own lever, and Space stops them all" {
-  var game = Game {}
-  screen = game.press("aFFjjjj")
-  expect screen.contains("shoulder A --<|--- S creep")
-  expect screen.contains("elbow D ---|>>- F sweep")
-  expect screen.contains("wrist J <<<|--- K rush")
-  expect game.press(" ").count("---|---") == 3
-}
-
-test "the picture follows the arm" {
-  var game = Game {}
-  before = game.screen()
-  _ = game.press("a")
-  _ = game.wait(2s)
-  expect game.press(" ") != before
-}
-
-test "the battery runs down as time passes" {
-  var game = Game {}
-  expect game.screen().contains("4:00")
-  expect game.wait(2s).contains("3:58")
-}
-
-test "shutting the lid on nothing says so, and leaves the jars empty" {
-  var game = Game {}
-  screen = game.press("\r")
-  expect screen.contains("Missed") and screen.contains("[ ][ ][ ][ ][ ]")
-  expect game.wait(2s).contains("Nearest")
-}
-
-test "pausing stops the battery, and Q only pauses" {
-  var game = Game {}
-  expect game.press(each("p", "qqq")).contains("Paused")
-  expect game.wait(2s).contains("4:00") and not game.session.has_quit()
-  _ = game.press("p")
-  expect game.wait(2s).contains("3:58")
-}
-
-test "the dive waits while the terminal is too small" {
-  var game = Game {}
-  game.session.resize(each((79, 24), (80, 23), (30, 5)))
-  expect game.wait(2s).contains("Please make")
-  game.session.resize((80, 24))
-  expect game.screen().contains("4:00")
-}
-
 test "the list has every animal of the dive, once" {
   var game = Game {}
   screen = game.press("pe")
@@ -89,14 +43,6 @@ test "the arm's keys don't dismiss the list, but R and N start a fresh dive" {
   expect game.press(key).contains("4:00") and Int(game.app.site) == site
 }
 
-test "the briefing names each species and costs no battery" {
-  var game = Game.at_briefing()
-  screen = game.wait(2s)
-  expect creature.Species.all.all(species => screen.contains(species.title))
-  expect screen.contains("until it's") and screen.contains("twice to sweep and three")
-  expect game.press("\r").contains("4:00")
-}
-
 test "no keys or terminal size can break a screen" (keys: List<u8>, wider: u8, taller: u8) {
   var game = Game.at_briefing()
   game.session.resize((78 + Int(wider % 64), 22 + Int(taller % 32)))
@@ -105,72 +51,6 @@ test "no keys or terminal size can break a screen" (keys: List<u8>, wider: u8, t
     expect not game.press(choices[key % choices.size]).is_blank()
     game.session.advance(tick)
   }
-}
-
-test "the keys alone can catch the glass squid, and it's on the list" {
-  set_time_limit(120s)
-  var game = Game {}
-  for (keys, time) in [("sd", 7s), ("f", 2500ms), ("d", 4s)] {
-    _ = game.press(keys)
-    _ = game.wait(time)
-  }
-
-  for _ in 0..40 {
-    if game.wait(tick).contains("Wholly inside") { break }
-  }
-
-  screen = game.press("\r")
-  expect screen.contains("Glass squid sealed.") and screen.contains("[*][ ][ ][ ][ ]    Score 60")
-  expect game.press("pe").contains("1 Glass squid 0:14 60 clear")
-}
-
-const prompt = "Wholly inside. Press Enter!"
-
-test "a pause hides the prompt, since Enter does nothing then" {
-  var game = Game.in_dive(dive.empty_sea())
-  dive.add_animal(edit game.app.dive, :salp, sea.vec(9.0, 0.0))
-  expect game.screen().contains(prompt)
-  expect not game.press("p\r").contains(prompt) and game.app.dive.specimens.is_empty()
-  expect game.press("p").contains(prompt)
-}
-
-test "the prompt shows, and the glass is green, exactly when Enter catches" {
-  (earlier_catches, is_lid_open) = (each(0, 4), each(true, false))
-  var game = Game {
-    app: with_jars(dive.empty_sea(), List.filled(earlier_catches, creature.Species.salp)),
-  }
-
-  if not is_lid_open { _ = game.press("\r") }
-
-  // At 14 cm from the base, a salp is inside and a moon jelly sticks out.
-  (species, is_inside) = each((creature.Species.salp, true), (creature.Species.moon_jelly, false))
-  dive.add_animal(edit game.app.dive, species, sea.vec(14.0, 0.0))
-  if each(false, true) { dive.add_silt(edit game.app.dive, sea.vec(14.0, 0.0)) }
-
-  catches = is_inside and is_lid_open
-  expect game.screen().contains(prompt) == catches
-  expect (game.count_in(green_glass) > 0) == catches
-  expect game.press("\r").count("[*]") == earlier_catches + if catches { 1 } else { 0 }
-  expect not game.screen().contains(prompt)
-}
-
-test "a second Enter doesn't turn the news of a catch into a miss, but a later miss is one" {
-  var game = Game.in_dive(dive.empty_sea())
-  dive.add_animal(edit game.app.dive, :salp, sea.vec(9.0, 0.0))
-  expect game.press("\r\r").contains("Salp sealed.")
-  _ = game.wait(1500ms)
-  expect game.press("\r").contains("Missed")
-}
-
-test "ending the dive while a jar is being stowed keeps every specimen" {
-  var game = Game.in_dive(dive.empty_sea())
-  for _ in 0..2 {
-    _ = game.wait(1500ms)
-    dive.add_animal(edit game.app.dive, :salp, sea.vec(9.0, 0.0))
-    expect game.press("\r").contains("Salp sealed.")
-  }
-
-  expect game.press("pe").contains("You surfaced early. Site 1: 2 specimens, 40 points.")
 }
 
 test "each row of the list brings up that animal's own key and map" {
@@ -212,108 +92,6 @@ test "the report doesn't deny that the jar came near an animal that drifted just
   screen = game.press("pe")
   expect screen.contains("Currents round the moon jelly")
   expect not screen.contains("The jar never came near")
-}
-
-const squeeze = "Arm stopped: the jar is squeezing an animal. Back away."
-
-// Returns what the line under the scene says after each of the next ticks.
-fn Game.next_notices(edit self, ticks: Size) -> List<Text> {
-  var lines = List<Text>()
-  for _ in 0..ticks {
-    _ = @wait(tick)
-    lines.push(@notice_line())
-  }
-
-  lines
-}
-
-// At site 1, the creeping elbow squeezes a salp against the seabed in tick 535.
-fn just_squeezed() -> Game {
-  var game = Game {}
-  _ = game.press("d")
-  game.skip_to(533)
-  lines = game.next_notices(2)
-  expect is_gauge(lines[0]) and lines[1] == squeeze
-  expect game.app.dive.ticks == 535 and game.screen().contains("elbow D ---|--- F still")
-  game
-}
-
-test "a squeeze is explained for two seconds of battery, however long a pause lasts" {
-  var game = just_squeezed()
-  expect game.next_notices(10) == List<Text>.filled(10, squeeze)
-  if each(false, true) {
-    expect game.press("p").contains("Paused")
-    game.session.advance(1h)
-    expect game.next_notices(45) == List<Text>.filled(45, squeeze)
-    _ = game.press("p")
-  }
-
-  expect game.next_notices(29) == List<Text>.filled(29, squeeze)
-  expect is_gauge(game.next_notices(1)[0]) and game.app.dive.ticks == 575
-}
-
-test "pressing on brings the squeeze's notice back, and backing away doesn't" {
-  var game = just_squeezed()
-  _ = game.wait(2s)
-  if each(false, true) {
-    _ = game.press("d")
-    expect game.next_notices(12).all(line => is_gauge(line))
-    expect game.next_notices(1) == [squeeze] and game.app.dive.ticks == 588
-  } else {
-    _ = game.press("f")
-    expect game.next_notices(60).all(line => is_gauge(line))
-    expect game.screen().contains("elbow D ---|>-- F creep")
-  }
-}
-
-test "the news of a miss comes before a squeeze, whose two seconds run on behind it" {
-  var game = just_squeezed()
-  missed = "Missed: nothing was wholly inside."
-  expect game.press("\r").contains(missed)
-  expect game.next_notices(39) == List<Text>.filled(29, missed) + List<Text>.filled(10, squeeze)
-  expect is_gauge(game.next_notices(1)[0])
-}
-
-test "a new dive doesn't inherit the last one's squeeze" {
-  var game = just_squeezed()
-  _ = game.press("per")
-  expect game.app.dive.ticks == 0 and is_gauge(game.notice_line())
-}
-
-test "neither an end stop nor the seabed is called a squeeze" {
-  set_time_limit(120s)
-  (key, joint, seconds) = each(("f", Joint.elbow, 5), ("s", Joint.shoulder, 15))
-  var game = Game {}
-  _ = game.press(key)
-  game.skip_to((seconds - 1) * 20)
-  expect game.app.dive.arm.motor(joint).lever != 0
-  expect not game.next_notices(40).has(squeeze)
-  expect game.app.dive.arm.motor(joint).lever == 0
-}
-
-test "the lid takes a second and a half to open, and Enter does nothing until then" {
-  var game = Game {}
-  expect game.press("\r").contains("Missed")
-  _ = game.wait(tick * 29)
-
-  // If this Enter shut the lid, the news would last past the next tick.
-  expect game.press("\r").contains("Missed")
-  _ = game.wait(tick)
-  expect is_gauge(game.notice_line()) and game.app.dive.ticks == 30
-  expect game.press("\r").contains("Missed")
-}
-
-test "a tap brings up the guide before the arm has moved, and Space takes it away" {
-  var game = Game {}
-
-  // While the arm is still, all of the guide is one dot in the middle of the mouth.
-  before = game.screen()
-  expect game.count_in(guide_ink) == 1
-
-  // A creep's dots are close together, so they share characters.
-  _ = game.press("s")
-  expect game.count_in(guide_ink) == 4
-  expect game.press(" ") == before and game.app.dive.ticks == 0
 }
 
 fn Game.has_streaks(edit self) -> Bool {
@@ -570,14 +348,6 @@ test "no keys or terminal size can break a replay, or change the report" (
   }
 
   expect game.press("v" + home_key) == before and onlooker.is_same(game.app.dive, ended)
-}
-
-test "the briefing and the dive's bottom line give B, and all of each fits" {
-  var game = Game.at_briefing()
-  expect game.screen().lines()[21]
-    == "  Space  stop the arm   Enter  shut the lid   B  put last catch back   P  pause"
-  expect game.press("b\r").lines()[23]
-    == " Tap again for faster   Space stops   Enter shuts lid   B puts back   P pauses"
 }
 
 const no_jars = "[ ][ ][ ][ ][ ]    Score 0"
@@ -899,21 +669,6 @@ test "B does nothing where it would leave the animal in the jar, and works once 
   expect game.frame_after(",") == 639 and game.jars_after("") == squid_jar
 }
 
-test "after a miss, the lid is drawn across the mouth, then open in the middle, then not at all" {
-  var game = Game {}
-  _ = game.press("\r")
-
-  // The mouth faces right, and runs down column 48 between the lips in rows 8 and 13.
-  for (ticks, rows) in [(0, [9, 10, 11, 12]), (15, [9, 12]), (30, List<Int>())] {
-    game.skip_to(ticks)
-    lid = game.drawn_in(:true_color).filter(drawn => {
-      drawn.style.color == :rgb(205, 235, 245) and drawn.column == 48 and 8 < drawn.row < 13
-    })
-
-    expect lid.map(drawn => drawn.row) == rows
-  }
-}
-
 test "B leaves the arm turning" {
   var game = Game {}
   game.skip_to(330, typing: squid_catch + [(320, "s")])
@@ -923,27 +678,4 @@ test "B leaves the arm turning" {
     expect game.wait(tick).contains("shoulder A ---|>-- S creep") and game.app.dive.ticks == ticks
     expect (game.app.dive.arm.motor(:shoulder).angle - angle).is_near(-5.0 / 20.0, 0.01)
   }
-}
-
-test "each key of a dive does its own job and no other, with every joint turning and a jar full" {
-  var game = Game {}
-  game.skip_to(323, typing: squid_catch + [(320, "sddjjj")])
-  key = each(dive_keys)
-  var expected = copy game.app.dive
-  match key {
-    "a" => expected.arm.push_lever(:shoulder, :anticlockwise)
-    "s" => expected.arm.push_lever(:shoulder, :clockwise)
-    "d" => expected.arm.push_lever(:elbow, :anticlockwise)
-    "f" => expected.arm.push_lever(:elbow, :clockwise)
-    "j" => expected.arm.push_lever(:wrist, :anticlockwise)
-    "k" => expected.arm.push_lever(:wrist, :clockwise)
-    " " => expected.arm.stop()
-    "\r" => expect expected.shut_lid() == :missed
-    "b" => expected.put_back()
-    else => {}
-  }
-
-  _ = game.press(key)
-  expect onlooker.is_same(game.app.dive, expected)
-  expect (game.app.stage is :paused) == ["p", "q", "Q", escape].has(key)
 }

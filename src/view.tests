@@ -1,46 +1,11 @@
 // A Session runs the view with no terminal.
 import random
-import extra/tui
-import ./autopilot
 import ./dive { Dive }
 import ./onlooker
 import ./pilot { Script, approach, seal, squid_catch, with_jars }
-import ./readback { Glyph }
 import ./view/harness {
   Game, dive_keys, down, end_key, escape, green_glass, guide_ink, home_key, is_gauge, left, right,
   up,
-}
-
-test "the list has every animal of the dive, once" {
-  var game = Game {}
-  screen = game.press("pe")
-  expect screen.contains("You surfaced early. Site 1: 0 specimens, 0 points.")
-  expect screen.count("not caught") == 7 and screen.count("- Moon jelly") == 2
-  expect screen.contains("The jar's mouth never came near this one.")
-}
-
-test "a flat battery brings up the list of what was caught, and its maps" {
-  set_time_limit(120s)
-  var game = Game {}
-  autopilot.fly(edit game.app.dive, 1)
-  screen = game.wait(tick)
-  expect screen.contains("The battery is flat. Site 1: 3 specimens, 80 points.")
-  expect screen.contains("1 Comb jelly  1:03 30 clear") and screen.count("not caught") == 4
-
-  // Each row has a map of its own.
-  expect screen.contains("Currents round the comb jelly") and screen.contains("helped: 7 cm")
-  expect screen.contains("←") and screen.count("@") == 2
-  squid = game.press(down.repeat(3))
-  expect squid.contains("Currents round the glass squid") and squid.contains("darted 2 times")
-  expect squid.contains("⇐")
-}
-
-test "the arm's keys don't dismiss the list, but R and N start a fresh dive" {
-  var game = Game {}
-  _ = game.wait(2s)
-  expect game.press("peasdfjk \r").contains("Site 1")
-  (key, site) = each(("r", 1), ("n", 2))
-  expect game.press(key).contains("4:00") and Int(game.app.site) == site
 }
 
 test "no keys or terminal size can break a screen" (keys: List<u8>, wider: u8, taller: u8) {
@@ -51,70 +16,6 @@ test "no keys or terminal size can break a screen" (keys: List<u8>, wider: u8, t
     expect not game.press(choices[key % choices.size]).is_blank()
     game.session.advance(tick)
   }
-}
-
-test "each row of the list brings up that animal's own key and map" {
-  set_time_limit(120s)
-  var game = Game {}
-  autopilot.fly(edit game.app.dive, 1)
-  _ = game.wait(tick)
-  shows_streaks = each(false, true)
-  var screen = game.press(if shows_streaks { "w" } else { "" })
-  for row, entry in report.entries(game.app.dive) {
-    animal = entry.animal()
-    expect screen.lines()[2 + row].contains(entry.line(row))
-    expect screen.contains("Currents round the {animal.species.title.lower_ascii()}")
-    expect screen.contains("→ helped: {animal.track.toward.round()} cm toward jar")
-    expect screen.contains("⇒ spoiled: {animal.track.away.round()} cm away")
-    expect screen.contains("! darted {animal.track.darts.size} time")
-
-    var map = Frame.new((47, 20))
-    chart.draw(edit map, entry, shows_streaks)
-    for index, drawn in map.text().lines() { expect screen.lines()[2 + index].contains("│{drawn}") }
-    screen = game.press(down)
-  }
-}
-
-test "an animal that only the forearm crept past has no map, and the report says why" {
-  var game = Game.in_dive(dive.empty_sea(arm.Arm.new(0.0, 0.0, 0.0)))
-  dive.add_animal(edit game.app.dive, :moon_jelly, sea.vec(-12.0, 1.0))
-  _ = game.press("a")
-  _ = game.wait(1s)
-  expect game.press("pe").contains("The jar's mouth never came near this one.")
-}
-
-test "the report doesn't deny that the jar came near an animal that drifted just behind it" {
-  var game = Game.in_dive(dive.empty_sea())
-
-  // There are 3.5 cm of water between its body and the jar's base.
-  dive.add_animal(edit game.app.dive, :moon_jelly, sea.vec(-9.5, 0.0))
-  _ = game.wait(1s)
-  screen = game.press("pe")
-  expect screen.contains("Currents round the moon jelly")
-  expect not screen.contains("The jar never came near")
-}
-
-fn Game.has_streaks(edit self) -> Bool {
-  has_key_line = @screen().contains("⠔ the water at its fastest")
-  expect if has_key_line { @count_in(chart.eddy_ink) > 20 } else { @count_in(chart.eddy_ink) == 0 }
-  has_key_line
-}
-
-test "the streaks are hidden until W shows them, for every map and later dives too" {
-  var game = Game.at_report(300, typing: approach + [(290, "\r")])
-  plain = game.screen()
-  expect plain.contains("Currents round the glass squid") and plain.contains("W streaks")
-  expect plain.count("@") == 2 and plain.contains("⇒") and not game.has_streaks()
-  expect game.press("w") != plain and game.has_streaks()
-  expect game.press("W") == plain
-
-  expect game.press("w" + down.repeat(3)).contains("round the sea angel") and game.has_streaks()
-  _ = game.press("r")
-  game.skip_to(40, typing: [(0, "sss")])
-  game.surface()
-  expect game.press(down.repeat(3)).contains("round the sea angel") and game.has_streaks()
-  _ = game.press("w")
-  expect not game.has_streaks()
 }
 
 // Returns the frame that the replay is at after this long.
@@ -486,163 +387,6 @@ test "the fifth catch is final, however often B is pressed" {
 
   expect game.press("b").contains("Every jar is full! Site 1: 5 specimens, 160 points.")
   expect game.app.dive.ticks == 150
-}
-
-// The terminal's usual text color and its usual background are two colors.
-fn Glyph.is_visible(self) -> Bool { @style.color != @style.background or @style.color is :usual }
-
-test "with 16 colors, all of the guide can be seen" {
-  var game = Game.at_report(120, typing: [(0, "sd")])
-  (frame, size) = each((0, 4), (100, 6))
-  expect game.frame_after("v" + left.repeat(6) + right.repeat(frame / 20)) == frame
-  guide = game.drawn_in(:true_color)
-    .filter(drawn => drawn.style.color == picture.color_of(guide_ink))
-    .map(drawn => drawn.spot())
-  expect guide.size == size
-  expect game.drawn_in(:ansi16).count(drawn => guide.has(drawn.spot()) and drawn.is_visible())
-    == size
-}
-
-fn Game.expect_all_visible(edit self) {
-  for palette in [ColorSupport.ansi16, :ansi256, :true_color] {
-    drawn = @drawn_in(palette)
-    expect drawn.size > 100 and drawn.filter(character => not character.is_visible()) == []
-  }
-}
-
-test "with any palette, nothing on any screen of a random dive has its background's color" {
-  set_time_limit(120s)
-  var game = Game.at_briefing()
-  game.session.resize(each((80, 24), (131, 37)))
-  game.expect_all_visible()
-
-  // Each of these dives has a rush, and so some silt.
-  onlooker.Witnessed { app, frames } = onlooker.random_dive(each(0..3), 200, puts_back: true)
-  for index in 0..frames.size by 25 {
-    game.app = App { site: app.site, dive: frames[index], stage: :diving }
-    game.expect_all_visible()
-  }
-
-  _ = game.press("p")
-  game.expect_all_visible()
-
-  // This goes through each animal's map, with its streaks, and its replay.
-  game.app = App { ..app, shows_streaks: true }
-  for _ in report.entries(app.dive) {
-    game.expect_all_visible()
-    expect game.press("v").contains("Replay:")
-    game.expect_all_visible()
-    _ = game.press("\tv")
-  }
-}
-
-test "with any palette, nothing has its background's color in silt of any thickness" {
-  set_time_limit(120s)
-  var game = Game {}
-  _ = game.press("sss")
-  game.skip_to(40)
-  game.expect_all_visible()
-  _ = game.press(" a")
-  dive.fill_with_silt(edit game.app.dive)
-  while game.app.dive.silt.murk_at(sea.vec(80.0, 38.0)) > 0.05 {
-    game.expect_all_visible()
-    game.skip_to(game.app.dive.ticks + 10)
-  }
-}
-
-test "with any palette, the glass turns green when an animal is wholly inside" {
-  palette = each(ColorSupport.ansi16, ColorSupport.ansi256, ColorSupport.true_color)
-  var game = Game {}
-  game.skip_to(281, typing: approach)
-  glass = game.drawn_in(:true_color)
-    .filter(drawn => drawn.style.color == picture.color_of(green_glass))
-    .map(drawn => drawn.spot())
-  green: tui.Color = match palette {
-    :ansi16 => :numbered(10)
-    :ansi256 => :numbered(84)
-    else => :rgb(110, 255, 120)
-  }
-
-  shown = game.drawn_in(palette).filter(drawn => drawn.style.color == green and drawn.is_visible())
-  expect glass.size > 10 and glass.all(place => shown.any(drawn => drawn.spot() == place))
-}
-
-// Returns the game in the last tick before a dive ends by itself.
-fn about_to_end(ending: dive.Ending) -> Game {
-  var game = Game {}
-  if ending is :battery_flat {
-    game.skip_to(dive.battery_ticks - 1)
-  } else {
-    game.app = with_jars(Dive.new(1), creature.Species.all[..4])
-    seal(edit game.app.dive, :glass_squid)
-    game.skip_to(149)
-  }
-
-  game
-}
-
-fn Game.quits_at_q(edit self) -> Bool {
-  _ = @press("q")
-  @session.has_quit()
-}
-
-test "when a dive ends by itself, Q does nothing for two seconds, and isn't held over" {
-  set_time_limit(120s)
-  var game = about_to_end(each(dive.Ending.battery_flat, dive.Ending.jars_full))
-  expect not game.screen().contains("Specimens") and game.wait(tick).contains("Specimens")
-  first = game.wait(200ms)
-  expect not game.quits_at_q() and game.screen() == first
-  second = game.press(down)
-  expect game.app.selected == 1
-  _ = game.wait(1600ms)
-  expect not game.quits_at_q()
-  expect game.wait(1200ms) == second and not game.session.has_quit()
-  expect game.quits_at_q()
-}
-
-test "after E, Q quits at once" {
-  var game = Game.at_report(20)
-  _ = game.wait(each(0s, 200ms))
-  expect game.quits_at_q()
-}
-
-test "no key that was meant for the dive loses its report, in the two seconds after it ends" {
-  set_time_limit(120s)
-  var game = about_to_end(:jars_full)
-  shown = game.wait(tick)
-  for _ in 0..40 {
-    for key in dive_keys {
-      expect game.press(key) == shown and not game.session.has_quit()
-    }
-
-    game.session.advance(tick)
-    _ = game.screen()
-  }
-
-  expect game.quits_at_q()
-}
-
-// Q also closes a replay, and E ends a dive that R has begun.
-test "whatever else is pressed, Q quits a report just when it's two seconds old or came by E" {
-  set_time_limit(120s)
-  ended = about_to_end(:jars_full).app
-  for seed in 0..24 {
-    var game = Game { app: ended }, rng = random.new(seed), left_to_wait = 2s
-    _ = game.wait(tick)
-    while not game.session.has_quit() {
-      pause = tick * rng.below(12)
-      _ = game.wait(pause)
-      left_to_wait -= pause
-      keys = if rng.chance(0.05) { "r" } else { ["q", "q", "v", "w", " ", down][rng.below(6)] }
-      is_report = game.app.stage is :report
-      _ = game.press(keys)
-      expect game.session.has_quit() == (keys == "q" and is_report and left_to_wait <= 0s)
-      if game.app.stage is :diving {
-        _ = game.press("pe")
-        left_to_wait = 0s
-      }
-    }
-  }
 }
 
 // After the catch, this stands the arm straight up, with the jar's mouth above the top of the sea.

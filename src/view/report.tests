@@ -63,7 +63,7 @@ test "an animal that only the forearm crept past has no map, and the report says
   expect game.press("pe").contains("The jar's mouth never came near this one.")
 }
 
-test "the report doesn't deny that the jar came near an animal that drifted just behind it" {
+test "of an animal just behind the jar, the report says only that the mouth never came near" {
   var game = Game.in_dive(empty_sea())
 
   // There are 3.5 cm of water between its body and the jar's base.
@@ -71,7 +71,8 @@ test "the report doesn't deny that the jar came near an animal that drifted just
   _ = game.wait(1s)
   screen = game.press("pe")
   expect screen.contains("Currents round the moon jelly")
-  expect not screen.contains("The jar never came near")
+  expect screen.contains("The jar's mouth never came near this one.")
+  expect screen.count("never came near") == 1
 }
 
 fn Game.has_streaks(edit self) -> Bool {

@@ -42,9 +42,15 @@ test "it says so if there's no terminal" {
 
 test "--site chooses the site" {
   run_as_written()
-  Env.arguments = ["--site", "77"]
+  site = each("77", "4294967295")
+  Env.arguments = ["--site", site]
   Stdin.after(1s, "q")
-  expect main() == 0 and Stdout.out.contains("dive at site 77,")
+  expect main() == 0 and Stdout.out.contains("dive at site {site},")
+}
+
+test "a site that's too high, negative or not a number is refused" {
+  Env.arguments = ["--site", each("4294967296", "-1", "x")]
+  expect main() == 2 and Log.lines.any(line => line.contains("--site"))
 }
 
 test "the water is black only on a terminal that has 16 colors" {

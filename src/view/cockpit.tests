@@ -1,4 +1,5 @@
 // A dive's keys, levers, battery and guide.
+import extra/tui
 import ../onlooker
 import ../pilot { squid_catch }
 import ./harness { Game, dive_keys, escape, guide_ink }
@@ -60,4 +61,28 @@ test "the battery runs down as time passes" {
   var game = Game {}
   expect game.screen().contains("4:00")
   expect game.wait(2s).contains("3:58")
+}
+
+// Returns the color of these words, once for each time that they appear in this row of the screen.
+fn Game.colors_of(edit self, words: Str, row: Size) -> List<tui.Color> {
+  @frame().runs()[row].flat_map(run => List.filled(run.text.count(words), run.style.color))
+}
+
+test "the battery turns from green to red with thirty seconds left" {
+  set_time_limit(120s)
+  var game = Game {}
+  game.skip_to(4199)
+  expect game.colors_of("0:31", row: 0) == [:green]
+  game.skip_to(4200)
+  expect game.colors_of("0:30", row: 0) == [:red]
+}
+
+test "a lever is green at a creep, yellow at a sweep, red at a rush and plain when it's still" {
+  var game = Game {}
+  _ = game.press("sddjjj")
+  expect game.colors_of("shoulder A ---|>-- S creep", row: 22) == [:green]
+  expect game.colors_of("elbow D -<<|--- F sweep", row: 22) == [:yellow]
+  expect game.colors_of("wrist J <<<|--- K rush", row: 22) == [:red]
+  _ = game.press(" ")
+  expect game.colors_of("still", row: 22) == [:usual, :usual, :usual]
 }

@@ -1,8 +1,12 @@
 // Shutting the lid: the prompt before it, and the news and the picture after it.
 import ../creature { Species }
 import ../dive { add_animal, add_silt, empty_sea }
-import ../pilot { with_jars }
+import ../picture { Tint }
+import ../pilot { squid_catch, with_jars }
+import ../readback
+import ../readback
 import ../sea { vec }
+import ../sprite
 import ./harness { Game, green_glass, is_gauge, tick }
 
 const prompt = "Wholly inside. Press Enter!"
@@ -101,4 +105,52 @@ test "ending the dive while a jar is being stowed keeps every specimen" {
   }
 
   expect game.press("pe").contains("You surfaced early. Site 1: 2 specimens, 40 points.")
+}
+
+// The first and last column and row of something that's drawn.
+data Span { columns: (Int, Int), rows: (Int, Int) }
+
+// Returns what this ink spans in the scene, or none if it isn't there.
+fn Game.span_of(edit self, ink: Tint) -> Span? {
+  drawn = readback.glyphs_in(ink, @frame()).filter(glyph => 1 <= glyph.row <= 20)
+  (columns, rows) = (drawn.map(glyph => glyph.column), drawn.map(glyph => glyph.row))
+  Span { columns: (try columns.min(), try columns.max()), rows: (try rows.min(), try rows.max()) }
+}
+
+test "a sealed jar glides to the hull in green with its animal, and is then gone" {
+  var game = Game {}
+  squid_ink = sprite.ink_of(:glass_squid)
+  game.skip_to(290, typing: squid_catch)
+  for (ticks, glass) in [
+    (290, Span { columns: (51, 62), rows: (4, 9) }),
+    (305, Span { columns: (47, 58), rows: (7, 12) }),
+    (319, Span { columns: (35, 46), rows: (13, 18) }),
+  ] {
+    game.skip_to(ticks)
+    expect game.span_of(green_glass) == glass
+    squid = game.span_of(squid_ink) else panic("the squid is drawn")
+    expect glass.columns.0 <= squid.columns.0 and squid.columns.1 <= glass.columns.1
+    expect glass.rows.0 <= squid.rows.0 and squid.rows.1 <= glass.rows.1
+  }
+
+  game.skip_to(320)
+  expect game.span_of(green_glass) is none and game.span_of(squid_ink) is none
+}
+
+test "a miss as soon as a catch is stowed is told as a miss, whether or not that was put back" {
+  missed = "Missed: nothing was wholly inside."
+  var game = Game {}
+  game.skip_to(319, typing: squid_catch)
+  expect game.notice_line() == "Glass squid sealed."
+  game.skip_to(320)
+  if each(false, true) {
+    expect game.press("\r").lines()[0].ends_with("Score 60") and game.notice_line() == missed
+    return
+  }
+
+  expect game.press("b\r").lines()[0].ends_with("Score 0") and game.notice_line() == missed
+  game.skip_to(349)
+  expect game.notice_line() == missed
+  game.skip_to(350)
+  expect game.notice_line().starts_with("Nearest: Glass squid  alarm ")
 }

@@ -82,3 +82,11 @@ test "whatever else is pressed, Q quits a report just when it's two seconds old 
     }
   }
 }
+
+test "Q quits within the two seconds if the terminal is too small, as that screen says" {
+  var game = about_to_end(:jars_full)
+  expect game.wait(tick).contains("Every jar is full!")
+  _ = game.wait(200ms)
+  game.session.resize((79, 24))
+  expect game.screen().contains("press Q to quit") and game.quits_at_q()
+}

@@ -1,5 +1,6 @@
 // The report: its list, its maps and its keys. quitting.tests has its Q.
 import extra/tui { Frame }
+import ../app { App }
 import ../arm { Arm }
 import ../autopilot
 import ../chart
@@ -104,4 +105,11 @@ test "the arm's keys don't dismiss the list, but R and N start a fresh dive" {
   expect game.press("peasdfjk \r").contains("Site 1")
   (key, site) = each(("r", 1), ("n", 2))
   expect game.press(key).contains("4:00") and Int(game.app.site) == site
+}
+
+test "the site after the highest is site 0" {
+  var game = Game { app: App.new(4294967295) }
+  expect game.screen().contains("Press Enter to dive at site 4294967295, or Q to quit.")
+  expect game.press("\rpenpe").lines()[0].trim()
+    == "You surfaced early. Site 0: 0 specimens, 0 points."
 }

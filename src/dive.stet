@@ -1,6 +1,8 @@
 // One dive: everything in the sea, and how it moves on in each tick.
+part dive/site
+
 import random { Rng }
-import ./arm { Arm, Pose }
+import ./arm { Arm }
 import ./barriers { is_in_bounds }
 import ./creature { Creature, Id, Species }
 import ./field { Cell }
@@ -8,28 +10,15 @@ import ./jar { Jar }
 import ./sea { Vec, vec }
 import ./silt { Silt }
 import ./snow { Snow }
+import ./stirring
 import ./track { Activity }
-import ./water { Flow, Paddle, Water }
-
-const population: [Species; 7] = [
-  :moon_jelly,
-  :moon_jelly,
-  :salp,
-  :comb_jelly,
-  :comb_jelly,
-  :sea_angel,
-  :glass_squid,
-]
+import ./water { Flow, Water }
 
 pub const jar_count = 5
 pub const battery_ticks = 4 * 60 * sea.ticks_per_second
 
 // The lid snaps shut at once, and then takes this long to open, on the same jar or the next.
 pub const lid_ticks = 30
-
-// The snap squirts water out of the mouth, at this speed for this many ticks.
-const squirt_speed = 9.0
-const squirt_ticks = 5
 
 // A sealed jar. `ticks` is when in the dive its lid shut, and `jar` is where.
 pub data Specimen { animal: Creature, jar: Jar, ticks: Size, is_silty: Bool }
@@ -66,36 +55,6 @@ pub type Dive {
   // The report counts as many darts as its map is given to mark.
   claim every animal in @free { animal.track.darts.size == animal.darts }
   claim every sealed in @specimens { sealed.animal.track.darts.size == sealed.animal.darts }
-
-// A site is a seed, which decides the tide and where the animals start.
-pub fn Dive.new(site: Int) -> Dive {
-  claim result.squeezed_at is none
-
-  var rng = random.new(site)
-  start = Arm.new()
-  water = Water.with_tide(edit rng)
-  free = scatter(edit rng, start.pose().jar)
-  Dive { arm: start, water, snow: Snow.new(random.stream(site, 1)), free }
-}
-
-// Spreads the animals in a fan round the shoulder, within reach and clear of the jar.
-fn scatter(edit rng: Rng, start: Jar) -> List<Creature> {
-  claim every animal in result { is_in_bounds(animal.species, animal.position) }
-  claim every index, animal in result { animal.id == index }
-  claim every animal in result { animal.darts == 0 and animal.track.darts.is_empty() }
-
-  var order = copy population, animals = List<Creature>()
-  rng.shuffle(edit order)
-  for index, species in order {
-    outward = sea.heading(5.0 + 170.0 * (F64(index) + 0.3 + 0.4 * rng.float()) / F64(order.size))
-    var position = arm.shoulder_mount + outward * (38.0 + 17.0 * rng.float())
-    while (position - start.middle()).length() < jar.depth { position += outward }
-    if not barriers.has_room(species, position) { panic("the fan lies within the sea") }
-    animals.push(Creature { id: index, species, position })
-  }
-
-  animals
-}
 
 pub fn Dive.flow_at(self, point: Vec) -> Flow { @water.flow(field.cell_at(point)) }
 
@@ -420,8 +379,8 @@ pub fn Dive.tick(edit self) {
   before = @arm.pose()
   is_stopped = move_arm(edit @arm, @free)
   after = @arm.pose()
-  var pushes = paddles(before, after)
-  if @lid_wait > lid_ticks - squirt_ticks { pushes += squirt(after.jar) }
+  var pushes = stirring.paddles(before, after)
+  if @lid_wait > lid_ticks - stirring.squirt_ticks { pushes += stirring.squirt(after.jar) }
   @water.tick(pushes)
   @snow.tick(@water)
   @silt.tick(@water, pushes)
@@ -480,20 +439,4 @@ fn move_animal(edit animal: Creature, water: Water, before: Jar, after: Jar) {
   }
 
   animal.track.record(start, animal.position - start, activity, water, after)
-}
-
-fn paddles(before: Pose, after: Pose) -> List<Paddle> {
-  starts = before.surface()
-  ends = after.surface()
-  List.filled_by(ends.size, index => Paddle {
-    position: ends[index],
-    velocity: (ends[index] - starts[index]) / sea.tick_seconds,
-  })
-}
-
-fn squirt(at: Jar) -> List<Paddle> {
-  [-4.0, 0.0, 4.0].map(y => Paddle {
-    position: at.to_sea(vec(jar.depth, y)),
-    velocity: at.facing * squirt_speed,
-  })
 }

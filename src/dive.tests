@@ -2,6 +2,7 @@ import ./arm { Joint }
 import ./autopilot
 import ./onlooker
 import ./pilot { push_any_lever, with_jars }
+import ./water { Paddle }
 
 // Only this module can set up a dive, so other modules' tests do it through its pub helpers.
 pub fn empty_sea(start: Arm = Arm.new()) -> Dive {
@@ -71,15 +72,6 @@ test "however the arm thrashes, the water never outruns it" {
     dive.thrash(edit rng)
     dive.run(1)
     expect field.all_cells().all(cell => dive.water.velocity(cell).length() < 120.0)
-  }
-}
-
-test "every animal starts in the sea, clear of the jar" (site: u32) {
-  dive = Dive.new(site)
-  expect dive.free.map(animal => Int(animal.species)).sorted() == [0, 0, 1, 2, 2, 3, 4]
-  for animal in dive.free {
-    expect animal.position == barriers.within_sea(animal.species, animal.position)
-    expect (animal.position - dive.arm.pose().jar.middle()).length() >= jar.depth
   }
 }
 

@@ -1,5 +1,5 @@
 // One dive: everything in the sea, and how it moves on in each tick.
-part dive/site
+part dive/lid, dive/site
 
 import random { Rng }
 import ./arm { Arm }
@@ -17,13 +17,8 @@ import ./water { Flow, Water }
 pub const jar_count = 5
 pub const battery_ticks = 4 * 60 * sea.ticks_per_second
 
-// The lid snaps shut at once, and then takes this long to open, on the same jar or the next.
-pub const lid_ticks = 30
-
 // A sealed jar. `ticks` is when in the dive its lid shut, and `jar` is where.
 pub data Specimen { animal: Creature, jar: Jar, ticks: Size, is_silty: Bool }
-
-pub type Snap = caught(Species) | missed | not_ready
 
 pub type Ending = battery_flat | jars_full | surfaced
 
@@ -71,12 +66,6 @@ pub spec fn fits(animal: Creature, at: Jar) -> Bool {
     and across + radius <= jar.half_width
 }
 
-pub fn is_wholly_inside(animal: Creature, at: Jar) -> Bool {
-  claim result == fits(animal, at)
-
-  jar.encloses(at.to_local(animal.position), animal.species.radius)
-}
-
 // Returns none while the dive goes on, which it does until the last jar has been stowed.
 pub fn Dive.ending(self) -> Ending? {
   claim if @ticks == battery_ticks { result is not none }
@@ -106,132 +95,6 @@ pub fn Dive.score(self) -> Int {
 
 pub fn Specimen.points(self) -> Int {
   if @is_silty { @animal.species.points / 2 } else { @animal.species.points }
-}
-
-fn Dive.can_shut_lid(self) -> Bool {
-  claim result
-    == (@lid_wait == 0
-      and @specimens.size < jar_count
-      and @ticks < battery_ticks
-      and not @has_surfaced)
-
-  @lid_wait == 0 and @ending() is none
-}
-
-// Returns the index of the animal that the lid would catch, which is the deepest of those that are
-// wholly inside.
-fn deepest_inside(animals: [Creature], at: Jar) -> Size? {
-  claim if result is some(index) {
-    index < animals.size and is_wholly_inside(animals[index], at)
-  }
-
-  claim if result is some(index) {
-    every animal in animals {
-      if fits(animal, at) {
-        at.to_local(animals[index].position).x <= at.to_local(animal.position).x
-      }
-    }
-  }
-
-  claim if result is none {
-    every animal in animals { not is_wholly_inside(animal, at) }
-  }
-
-  var deepest: Size? = none
-  for index, animal in animals {
-    // The prover finds this by itself, but takes far longer.
-    invariant if deepest is some(best) {
-      best < index and fits(animals[best], at) and every seen in animals[..index] {
-        if fits(seen, at) {
-          at.to_local(animals[best].position).x <= at.to_local(seen.position).x
-        }
-      }
-    } else {
-      every seen in animals[..index] { not fits(seen, at) }
-    }
-
-    if not is_wholly_inside(animal, at) { continue }
-    if deepest is some(best)
-        and at.to_local(animals[best].position).x <= at.to_local(animal.position).x {
-      continue
-    }
-
-    deepest = index
-  }
-
-  deepest
-}
-
-pub fn Dive.would_catch(self) -> Bool {
-  claim result == (@can_shut_lid() and @free.any(animal => fits(animal, @arm.pose().jar)))
-
-  @catchable() is not none
-}
-
-// Returns the animal that shutting the lid now would catch.
-pub fn Dive.catchable(self) -> Id? {
-  claim (result is not none)
-    == (@can_shut_lid() and @free.any(animal => fits(animal, @arm.pose().jar)))
-
-  if not @can_shut_lid() { return none }
-  @free[try deepest_inside(@free, @arm.pose().jar)].id
-}
-
-pub fn Dive.shut_lid(edit self) -> Snap {
-  spec at = (old @arm).pose().jar
-
-  // An open lid catches something exactly when an animal is wholly inside.
-  claim (result is :caught(_))
-    == ((old self).can_shut_lid() and (old @free).any(animal => fits(animal, at)))
-
-  // A catch moves one animal that was wholly inside from the sea to a new jar, and no other.
-  claim if result is :caught(species) {
-    any index in 0..(old @free).size {
-      fits((old @free)[index], at)
-        and (old @free)[index].species == species
-        and identical(@free, (old @free)[..index] + (old @free)[index + 1..])
-        and @specimens.size == (old @specimens).size + 1
-        and identical(@specimens[..(old @specimens).size], (old @specimens)[..])
-        and identical(@specimens[(old @specimens).size].animal, (old @free)[index])
-    }
-  }
-
-  // It's the animal that a replay says could have been caught.
-  claim if result is :caught(_) {
-    @specimens.last() is some(sealed) and (old self).catchable() == sealed.animal.id
-  }
-
-  // The jar's label says when and where the lid shut, and whether its animal was in silt.
-  claim if result is :caught(_) {
-    @specimens.last() is some(sealed)
-      and sealed.ticks == old @ticks
-      and identical(sealed.jar, at)
-      and sealed.is_silty == (old @silt).is_cloudy(sealed.animal.position)
-  }
-
-  claim if result is not :caught(_) {
-    identical(@free, old @free) and identical(@specimens, old @specimens)
-  }
-
-  // The lid neither drains the battery nor tops it up.
-  claim @ticks == old @ticks
-
-  // A squeeze's two seconds run on behind the lid's news.
-  claim @squeezed_at == old @squeezed_at
-
-  if not @can_shut_lid() { return :not_ready }
-  @lid_wait = lid_ticks
-  shut_at = @arm.pose().jar
-  index = deepest_inside(@free, shut_at) else return :missed
-  animal = @free.remove(index)
-  @specimens.push(Specimen {
-    animal,
-    jar: shut_at,
-    ticks: @ticks,
-    is_silty: @silt.is_cloudy(animal.position),
-  })
-
-  :caught(animal.species)
 }
 
 // Returns the latest specimen to the sea, if there is one, the dive is on, the lid is open and

@@ -23,6 +23,10 @@ fn unhindered(driven: Arm) -> Jar {
   trial.pose().jar
 }
 
+spec fn is_same_animal(was: Creature, now: Creature) -> Bool {
+  now.species == was.species and now.id == was.id
+}
+
 // Says whether an animal obeyed the water in its own cell for a tick, while the jar moved from
 // `before` to `after`. One that was drifting starts a dart exactly when that water's change exceeds
 // its tolerance. Either way it goes with that water, as far as the glass and the edges let it. One
@@ -66,4 +70,9 @@ spec fn blames_fairly(was: Creature, now: Creature, water: Water) -> Bool {
       has_darted and water.flow(cell).change > was.species.tolerance
     }
   }
+}
+
+// A replay finds just the darts that the report counts.
+spec fn shows_new_dart(was: Creature, now: Creature) -> Bool {
+  now.has_just_darted() == (now.darts > was.darts)
 }

@@ -2,48 +2,35 @@
 part of dive
 
 pub fn Dive.tick(edit self) {
-  claim every index, was in old @free { index < @free.size and records_dart(was, @free[index]) }
-  claim if (old self).ending() is none {
-    every index, was in old @free {
-      index < @free.size and blames_fairly(was, @free[index], @water)
-    }
-  }
-
-  claim if (old self).ending() is none {
-    every index, was in old @free {
-      index < @free.size
-        and follows_own_water(was, @free[index], @water, (old @arm).pose().jar, @arm.pose().jar)
-    }
-  }
-
-  // A squeeze is recorded exactly when the jar was about to move, and that would pin an animal. The
-  // jar then stays put, and otherwise nothing holds it back.
+  spec is_on = (old self).ending() is none
   spec start = (old @arm).pose().jar
-  spec goal = unhindered(old @arm)
-  spec would_pin = any animal in old @free { barriers.is_pinned(animal, start, goal) }
-  claim if (old self).ending() is none {
-    @squeezed_at == (if would_pin and goal != start { some(@ticks) } else { old @squeezed_at })
-      and identical(@arm.pose().jar, if would_pin { start } else { goal })
-  }
+
+  // The battery runs down until the dive is over, and then nothing changes.
+  claim if is_on { @ticks == old @ticks + 1 } else { identical(self, old self) }
 
   // Only the lid catches anything, and no animal comes or goes by itself.
   claim identical(@specimens, old @specimens)
   claim @free.size == (old @free).size
-  claim every index in 0..@free.size { @free[index].species == (old @free)[index].species }
-  claim every index in 0..@free.size { @free[index].id == (old @free)[index].id }
 
-  // A replay finds the darts that the report counts.
-  claim if (old self).ending() is none {
-    every index, was in old @free {
-      index < @free.size and @free[index].has_just_darted() == (@free[index].darts > was.darts)
-    }
+  // A squeeze is recorded exactly when the jar was about to move, and that would pin an animal. The
+  // jar then stays put, and otherwise nothing holds it back.
+  spec goal = unhindered(old @arm)
+  spec would_pin = any animal in old @free { barriers.is_pinned(animal, start, goal) }
+  claim if is_on {
+    @squeezed_at == (if would_pin and goal != start { some(@ticks) } else { old @squeezed_at })
+      and identical(@arm.pose().jar, if would_pin { start } else { goal })
   }
 
-  // The battery runs down until the dive is over, and then nothing changes.
-  claim if (old self).ending() is none {
-    @ticks == old @ticks + 1
-  } else {
-    identical(self, old self)
+  // Each animal obeys its own water, and its map and the replay are told truly of any dart.
+  claim if is_on {
+    every index, was in old @free {
+      index < @free.size
+        and is_same_animal(was, @free[index])
+        and follows_own_water(was, @free[index], @water, start, @arm.pose().jar)
+        and records_dart(was, @free[index])
+        and blames_fairly(was, @free[index], @water)
+        and shows_new_dart(was, @free[index])
+    }
   }
 
   if @ending() is not none { return }
@@ -87,11 +74,11 @@ fn move_arm(edit driven: Arm, animals: [Creature]) -> Bool {
 }
 
 fn move_animal(edit animal: Creature, water: Water, before: Jar, after: Jar) {
-  claim animal.species == old animal.species and animal.id == old animal.id
-  claim animal.has_just_darted() == (animal.darts > old animal.darts)
+  claim is_same_animal(old animal, animal)
+  claim follows_own_water(old animal, animal, water, before, after)
   claim records_dart(old animal, animal)
   claim blames_fairly(old animal, animal, water)
-  claim follows_own_water(old animal, animal, water, before, after)
+  claim shows_new_dart(old animal, animal)
   claim if is_in_bounds(animal.species, old animal.position) {
     is_in_bounds(animal.species, animal.position)
   }

@@ -25,10 +25,7 @@ fn Dive.can_shut_lid(self) -> Bool {
 // Returns the index of the animal that the lid would catch, which is the deepest of those that are
 // wholly inside.
 fn deepest_inside(animals: [Creature], at: Jar) -> Size? {
-  claim if result is some(index) {
-    index < animals.size and is_wholly_inside(animals[index], at)
-  }
-
+  claim if result is some(index) { index < animals.size and fits(animals[index], at) }
   claim if result is some(index) {
     every animal in animals {
       if fits(animal, at) {
@@ -38,7 +35,7 @@ fn deepest_inside(animals: [Creature], at: Jar) -> Size? {
   }
 
   claim if result is none {
-    every animal in animals { not is_wholly_inside(animal, at) }
+    every animal in animals { not fits(animal, at) }
   }
 
   var deepest: Size? = none
@@ -75,11 +72,7 @@ pub fn Dive.catchable(self) -> Id? {
   @free[try deepest_inside(@free, @arm.pose().jar)].id
 }
 
-pub fn Dive.would_catch(self) -> Bool {
-  claim result == (@can_shut_lid() and @free.any(animal => fits(animal, @arm.pose().jar)))
-
-  @catchable() is not none
-}
+pub fn Dive.would_catch(self) -> Bool { @catchable() is not none }
 
 pub fn Dive.shut_lid(edit self) -> Snap {
   spec at = (old @arm).pose().jar

@@ -1,5 +1,5 @@
 // The state of the interface. This module knows nothing about the terminal.
-import ./dive { Dive, Snap }
+import ./dive { Dive }
 import ./recording { Recording }
 import ./replay { Replay }
 import ./sea
@@ -15,8 +15,6 @@ pub data App {
   // Every frame of the dive before the one that it's at.
   recording: Recording = Recording.new(),
   stage: Stage = :briefing,
-  // What the lid did when it last shut.
-  last_snap: Snap? = none,
   // The row of the report that's selected.
   selected: Size = 0,
   // The number of ticks until Q works on the report.
@@ -35,11 +33,6 @@ pub fn App.tick(edit self) {
   if @dive.ending() is none { @recording.add(@dive) }
   @dive.tick()
   if @dive.ending() is not none { (@stage, @quit_wait) = (:report, quit_wait_ticks) }
-}
-
-pub fn App.shut_lid(edit self) {
-  snap = @dive.shut_lid()
-  if snap is not :not_ready { @last_snap = snap }
 }
 
 pub fn App.surface(edit self) {

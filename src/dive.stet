@@ -41,6 +41,10 @@ pub type Dive {
   claim if @squeezed_at is some(then) { then <= @ticks }
   // Every catch was made while there was some battery left.
   claim every sealed in @specimens { sealed.ticks < battery_ticks }
+  // A jar is stowed in just the time that the lid takes to open after its catch.
+  claim @lid_wait <= lid_ticks and every sealed in @specimens {
+    sealed.ticks + lid_ticks <= @ticks or sealed.ticks + lid_ticks == @ticks + @lid_wait
+  }
   // No sealed jar has any of its animal sticking out.
   claim every sealed in @specimens { fits(sealed.animal, sealed.jar) }
   claim every animal in @free { is_in_bounds(animal.species, animal.position) }

@@ -67,7 +67,7 @@ fn bear_down(edit app: App, edit rng: Rng) {
   if rng.chance(0.04) { push_any_lever(edit app.dive.arm, edit rng) }
 
   if rng.chance(0.03) { app.dive.arm.stop() }
-  if rng.chance(0.01) { app.shut_lid() }
+  if rng.chance(0.01) { _ = app.dive.shut_lid() }
   if rng.chance(0.003) { add_animal(edit app.dive, :salp, vec(9.0, 0.0)) }
   if rng.chance(0.003) {
     for local in app.dive.free.map(animal => app.dive.arm.pose().jar.to_local(animal.position)) {

@@ -5,6 +5,7 @@ import tasks
 import unix { FakeTerminal }
 import extra/tui
 import ./dive
+import ./notice
 
 with Env = FakeEnv.new(),
   Log = FakeLog.new(),
@@ -125,8 +126,8 @@ test "the arm's keys and Enter count while the link is frozen" {
   var app = App { ..App.new(1), stage: :diving }
   for (time, keys) in [(300ms, "s"), (2s, "s"), (3s, "\r")] { Stdin.after(time, keys) }
   run_over([Slowdown { start: 100ms, end: 4s, rate: 0 }], 4200ms, edit app)
-  expect app.dive.arm.motor(:shoulder).lever == -2 and app.last_snap == :missed
-  expect app.dive.lid_wait > 0
+  expect app.dive.arm.motor(:shoulder).lever == -2
+  expect notice.of(app) == :missed and app.dive.lid_wait > 0
 }
 
 test "Q's two seconds begin when the terminal has taken the report" {

@@ -9,7 +9,7 @@ import ./sea { vec }
 
 fn App.type_keys(edit self, keys: Str) {
   for key in keys.chars {
-    if key == '\r' { @shut_lid() }
+    if key == '\r' { _ = @dive.shut_lid() }
     if key == 'b' { @dive.put_back() }
     if key == ' ' { @dive.arm.stop() }
     if "asdfjk".char_list().find(key) is some(index) {
@@ -80,7 +80,7 @@ test "an animal that's sealed in the frame that it darts has that dart, and then
   app.type_keys("jjj")
   while app.dive.free[0].darts == 0 { app.tick() }
   now = app.dive.ticks
-  app.shut_lid()
+  _ = app.dive.shut_lid()
   skip_to(edit app, 30)
   expect app.told() == [
     [
@@ -104,7 +104,7 @@ test "a catch in silt has the list's half points" {
   var app = App { site: 1, dive: empty_sea() }
   add_animal(edit app.dive, :comb_jelly, vec(9.0, 0.0))
   add_silt(edit app.dive, vec(9.0, 0.0))
-  app.shut_lid()
+  _ = app.dive.shut_lid()
   expect app.told() == [["0: 0:00 Comb jelly was sealed: 15 points."]]
 }
 
@@ -126,7 +126,7 @@ test "a miss belongs to the body that was nearest to being inside, and not the n
   var app = App { site: 1, dive: empty_sea() }
   add_animal(edit app.dive, :moon_jelly, vec(20.0, 0.0))
   add_animal(edit app.dive, :salp, vec(20.96, 0.0))
-  app.shut_lid()
+  _ = app.dive.shut_lid()
   expect app.told() == [[], ["0: 0:00 Salp was missed by 6.5 cm."]]
 }
 
@@ -136,7 +136,7 @@ test "a tied miss goes to the animal that's higher in the list, as a later catch
     add_animal(edit app.dive, species, vec(16.46, 0.0))
   }
 
-  app.shut_lid()
+  _ = app.dive.shut_lid()
   if each(false, true) {
     expect app.told() == [["0: 0:00 Salp was missed by 2.0 cm."], []]
     return
@@ -176,7 +176,7 @@ test "only the deeper of two has the chance, and it's lost if the other is then 
   add_animal(edit app.dive, :sea_angel, vec(12.0, 0.0))
   skip_to(edit app, 10)
   dive.move_to(edit app.dive, 1, vec(5.0, 0.0))
-  app.shut_lid()
+  _ = app.dive.shut_lid()
   skip_to(edit app, 12)
   expect app.told() == [
     ["10: 0:00 Sea angel was sealed: 40 points."],
@@ -198,7 +198,7 @@ test "a catch keeps its moment when it's put back, and a second catch or chance 
 test "an animal can be missed in the very frame that it's put back" {
   var app = App { site: 1, dive: empty_sea() }
   add_animal(edit app.dive, :moon_jelly, vec(9.0, 0.0))
-  app.shut_lid()
+  _ = app.dive.shut_lid()
   skip_to(edit app, 30)
   app.type_keys("b\r")
   expect app.told()

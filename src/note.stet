@@ -1,7 +1,7 @@
 // What's kept of every frame of a dive: enough to play it again, and to find its moments.
 import ./arm { Arm }
 import ./creature { Id }
-import ./dive { Dive, Specimen, lid_ticks }
+import ./dive { Dive, lid_ticks }
 import ./jar
 
 // How far an animal would have had to move to be wholly inside.
@@ -27,10 +27,7 @@ pub fn Note.could_catch(self, animal: Id) -> Bool {
   @lid is :could_catch(inside) and inside == animal
 }
 
-fn just_sealed(dive: Dive) -> read Specimen? {
-  sealed = try dive.specimens.last()
-  if sealed.ticks == dive.ticks { sealed } else { none }
-}
+fn has_just_shut_lid(dive: Dive) -> Bool { dive.lid_wait == lid_ticks }
 
 fn darted_in(dive: Dive) -> List<Id> {
   claim every id: Id {
@@ -48,7 +45,9 @@ fn darted_in(dive: Dive) -> List<Id> {
   }
 
   // An animal can be sealed in the very frame that it darts.
-  if just_sealed(dive) is some(sealed) and sealed.animal.has_just_darted() {
+  if has_just_shut_lid(dive)
+      and dive.stowing() is some(sealed)
+      and sealed.animal.has_just_darted() {
     darted.push(sealed.animal.id)
   }
 
@@ -67,9 +66,9 @@ fn lid_in(dive: Dive) -> Lid {
       and points == sealed.points()
   }
 
-  if just_sealed(dive) is some(sealed) { return :sealed(sealed.animal.id, sealed.points()) }
   if dive.catchable() is some(animal) { return :could_catch(animal) }
-  if dive.lid_wait < lid_ticks { return :idle }
+  if not has_just_shut_lid(dive) { return :idle }
+  if dive.stowing() is some(sealed) { return :sealed(sealed.animal.id, sealed.points()) }
   at = dive.arm.pose().jar
   :missed(dive.free.map(animal => Gap {
     animal: animal.id,

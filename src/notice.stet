@@ -18,18 +18,18 @@ pub type Notice =
   | nearest_in_silt
   | empty_sea
 
-// Tries the lid on a copy of the game. Only claims call this.
-fn lid_fills_a_jar(app: App) -> Bool {
-  var trial = copy app
-  trial.shut_lid()
-  trial.dive.specimens.size > app.dive.specimens.size
+// Tries the lid on a copy of the dive. Only claims call this.
+fn lid_fills_a_jar(dive: Dive) -> Bool {
+  var trial = copy dive
+  _ = trial.shut_lid()
+  trial.specimens.size > dive.specimens.size
 }
 
 // Says what the lid just did or would do now, or that a squeeze just stopped the arm, or else how
 // the animal that's nearest the jar is.
 pub fn of(app: App) -> Notice {
   // The pilot is told to press Enter exactly when that would catch something.
-  claim (result is :press_enter) == (app.stage is :diving and lid_fills_a_jar(app))
+  claim (result is :press_enter) == (app.stage is :diving and lid_fills_a_jar(app.dive))
 
   // A squeeze is told of for 40 ticks, unless the prompt or the lid's news is showing.
   spec is_recent = app.dive.squeezed_at is some(then) and then <= app.dive.ticks < then + 40
@@ -37,7 +37,7 @@ pub fn of(app: App) -> Notice {
   claim (result is :sealed(_) | :missed) == (app.dive.lid_wait > 0)
 
   if app.dive.lid_wait > 0 {
-    return if app.last_snap is some(:caught(species)) { :sealed(species) } else { :missed }
+    return if app.dive.stowing() is some(caught) { :sealed(caught.animal.species) } else { :missed }
   }
 
   if app.stage is :diving and app.dive.would_catch() { return :press_enter }

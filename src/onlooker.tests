@@ -27,7 +27,7 @@ fn fumble(edit app: App, edit rng: Rng, haste: F64) {
 
   if rng.chance(0.03) { app.dive.arm.stop() }
   is_flustered = app.dive.free.any(animal => animal.has_just_darted())
-  if rng.chance(if is_flustered { 0.3 } else { 0.03 }) { app.shut_lid() }
+  if rng.chance(if is_flustered { 0.3 } else { 0.03 }) { _ = app.dive.shut_lid() }
 }
 
 // Presses B, often more than once, and often with an Enter just after.
@@ -35,7 +35,7 @@ fn regret(edit app: App, edit rng: Rng) {
   if not rng.chance(0.02 * F64(app.dive.specimens.size.pow(2))) { return }
   for _ in 0..=rng.below(3) {
     app.dive.put_back()
-    if rng.chance(0.3) { app.shut_lid() }
+    if rng.chance(0.3) { _ = app.dive.shut_lid() }
   }
 }
 

@@ -29,7 +29,7 @@ test "a frame that puts back any number of specimens, and then seals another, is
   for _ in 0..4 { add_animal(edit app.dive, :salp, vec(0.0, -20.0)) }
   for _ in 0..3 {
     move_to(edit app.dive, 0, vec(9.0, 0.0))
-    app.shut_lid()
+    _ = app.dive.shut_lid()
     for _ in 0..30 { app.tick() }
   }
 
@@ -39,7 +39,7 @@ test "a frame that puts back any number of specimens, and then seals another, is
   while app.dive.ticks <= checkpoint_ticks { app.tick() }
   presses = each(0..=4)
   for _ in 0..presses { app.dive.put_back() }
-  app.shut_lid()
+  _ = app.dive.shut_lid()
   live = copy app.dive
   expect live.specimens.size == max(3 - presses, 0) + 1
 

@@ -150,9 +150,8 @@ fn draw_jar(edit view: Picture, at: Jar, shut: F64, ink: Tint) {
 
 // A jar that was just sealed glides to the hull while the next one's lid opens.
 fn draw_stowing(edit view: Picture, dive: Dive) {
-  sealed = dive.specimens.last() else return
-  progress = F64(dive.ticks - sealed.ticks) / F64(lid_ticks)
-  if progress >= 1.0 { return }
+  sealed = dive.stowing() else return
+  progress = F64(lid_ticks - dive.lid_wait) / F64(lid_ticks)
   shift = (arm.shoulder_mount - sealed.jar.middle()) * progress * progress
   draw_jar(edit view, Jar { ..sealed.jar, base: sealed.jar.base + shift }, 1.0, ready_glass)
   sprite.draw(

@@ -77,7 +77,7 @@ fn diving(edit app: App, palette: ColorSupport) {
   }
 
   if is_typed(' ') { app.dive.arm.stop() }
-  if ui.is_pressed(:enter) { app.shut_lid() }
+  if ui.is_pressed(:enter) { _ = app.dive.shut_lid() }
   if is_typed('B') { app.dive.put_back() }
 
   // Q is next to the shoulder's keys, so it mustn't end a dive by itself.

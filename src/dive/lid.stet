@@ -110,6 +110,9 @@ pub fn Dive.shut_lid(edit self) -> Snap {
     identical(@free, old @free) and identical(@specimens, old @specimens)
   }
 
+  // A jar is then being stowed exactly if this was a catch.
+  claim if result is not :not_ready { (@stowing() is not none) == (result is :caught(_)) }
+
   // The lid neither drains the battery nor tops it up.
   claim @ticks == old @ticks
 
@@ -129,4 +132,11 @@ pub fn Dive.shut_lid(edit self) -> Snap {
   })
 
   :caught(animal.species)
+}
+
+// Returns what the lid just caught, until it's open again. If the lid is opening and this is none,
+// it missed.
+pub fn Dive.stowing(self) -> read Specimen? {
+  sealed = try @specimens.last()
+  if @ticks - sealed.ticks < lid_ticks { sealed } else { none }
 }

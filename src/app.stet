@@ -35,6 +35,14 @@ pub fn App.tick(edit self) {
   if @dive.ending() is not none { (@stage, @quit_wait) = (:report, quit_wait_ticks) }
 }
 
+// Says whether a Q on the report is meant for that, and not for the dive that just ended.
+pub fn App.can_quit(self) -> Bool { @quit_wait == 0 }
+
+// Lets a tick's time pass after the dive, whether the report or a replay is showing.
+pub fn App.tick_quit_wait(edit self) {
+  if @quit_wait > 0 { @quit_wait -= 1 }
+}
+
 pub fn App.surface(edit self) {
   @dive.surface()
   @stage = :report

@@ -139,7 +139,7 @@ test "Q's two seconds begin when the terminal has taken the report" {
   // The link freezes just before the last tick. Only Ctrl-C ends this run.
   for time in [3s, 5800ms] { Stdin.after(time, "q") }
   run_over([Slowdown { start: 25ms, end: 4s, rate: 0 }], 6100ms, edit app)
-  expect app.stage is :report and app.quit_wait == 0
+  expect app.stage is :report and app.can_quit()
 }
 
 test "over a slow link, a dive goes on, and no faster than its frames" {

@@ -25,7 +25,7 @@ const min_rows = 24
 
 pub fn show(edit app: App, palette: ColorSupport) {
   // This runs on behind a replay, so that coming back to the report doesn't start it again.
-  if app.quit_wait > 0 and is_tick_due("quit wait") { app.quit_wait -= 1 }
+  if not app.can_quit() and is_tick_due("quit wait") { app.tick_quit_wait() }
 
   ui.with_size((columns, rows) => {
     if columns < min_columns or rows < min_rows { return ask_for_room() }
@@ -126,7 +126,7 @@ fn debriefing(edit app: App) {
   if is_typed('W') { app.shows_streaks = not app.shows_streaks }
   if is_typed('R') { app.dive_at(app.site) }
   if is_typed('N') { app.dive_at(app.site +% 1) }
-  if is_typed('Q') and app.quit_wait == 0 { ui.quit() }
+  if is_typed('Q') and app.can_quit() { ui.quit() }
 }
 
 fn replaying(edit app: App, palette: ColorSupport) {

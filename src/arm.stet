@@ -28,6 +28,8 @@ pub type Lever = Int where -top_notch <= it <= top_notch
 // How fast a lever drives its joint, whichever way.
 pub type Pace = Int where 0 <= it <= top_notch
 
+pub const pace_names = ["still", "creep", "sweep", "rush"]
+
 // A motor makes up this share of the gap to its lever's speed in each tick.
 const motor_response = 0.3
 

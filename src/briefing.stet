@@ -2,10 +2,10 @@
 import extra/tui { Frame, Style }
 import ./creature { Creature, Species }
 import ./dive { battery_ticks, jar_count }
-import ./gauges
 import ./picture { Picture, tint }
 import ./sea { vec }
 import ./sprite
+import ./time_format
 
 const width = 80
 const height = 22
@@ -13,7 +13,7 @@ const guide_row = 7
 const portrait_columns = 15
 
 const story = [
-  "You have {gauges.clock(battery_ticks)} of battery and {jar_count} jars. Bring a jar round an animal until it's",
+  "You have {time_format.clock(battery_ticks)} of battery and {jar_count} jars. Bring a jar round an animal until it's",
   "wholly inside and the glass turns green, and then shut the lid.",
   "Every move stirs the water. A sudden change makes an animal dart, and a rush",
   "raises silt. But a sweep behind an animal can waft it toward the jar.",

@@ -1,34 +1,18 @@
 // The instruments above and below the scene.
 import extra/tui { Frame, Style }
-import ./arm { Arm, Joint, Lever }
-import ./creature { Species }
+import ./arm { Arm, Joint, Lever, pace_names }
+import ./bindings
 import ./dive { Dive, battery_ticks, jar_count }
-import ./moment { Causes, Event, Moment }
 import ./notice { Mood, Notice }
 import ./picture
 import ./sea
 import ./sprite
-
-// The keys that turn a joint anticlockwise and clockwise.
-pub table keys_of(joint: Joint) -> (Char, Char) {
-  :shoulder => ('A', 'S')
-  :elbow    => ('D', 'F')
-  :wrist    => ('J', 'K')
-}
+import ./time_format
 
 const low_battery_ticks = 30 * sea.ticks_per_second
 
-const pace_names = ["still", "creep", "sweep", "rush"]
 const pace_colors: [tui.Color; 4] = [:usual, :green, :yellow, :red]
 const lever_columns = [1, 30, 55]
-
-// Rounds up, so that a battery reads 0:00 only when it's flat.
-pub fn clock(ticks: Int) -> Text { as_minutes(ticks.ceil_div(sea.ticks_per_second)) }
-
-// Rounds down, so that the time taken and the battery's clock add up to the whole dive.
-pub fn stopwatch(ticks: Size) -> Text { as_minutes(ticks / sea.ticks_per_second) }
-
-fn as_minutes(seconds: Int) -> Text { "{seconds / 60}:{(seconds % 60).zero_pad(2)}" }
 
 // `share` is from 0 to 1, and more than that just fills the bar.
 fn bar(share: F64, width: Size) -> Text {
@@ -40,7 +24,7 @@ pub fn draw_supplies(edit frame: Frame, dive: Dive) {
   left = battery_ticks - dive.ticks
   charge = Style { color: if left <= low_battery_ticks { :red } else { :green } }
   frame.put(1, 0, "Battery ", Style {})
-  frame.append("{bar(F64(left) / F64(battery_ticks), 20)} {clock(left)}", charge)
+  frame.append("{bar(F64(left) / F64(battery_ticks), 20)} {time_format.clock(left)}", charge)
   frame.append("    Jars ", Style {})
   for sealed in dive.specimens {
     frame.append("[*]", Style { color: picture.color_of(sprite.ink_of(sealed.animal.species)) })
@@ -79,42 +63,10 @@ pub fn draw_notice(edit frame: Frame, shown: Notice) {
   }
 }
 
-// A replay has this line in place of the notice.
-pub fn moment_line(followed: Species, latest: Moment?) -> Text {
-  shown = latest else return "{followed.title}: nothing yet."
-  "{stopwatch(shown.frame)} {followed.title} {account_of(shown.event)}."
-}
-
-fn account_of(event: Event) -> Text {
-  match event {
-    :darted(causes) => {
-      named = names_of(causes)
-      if named.is_empty() { "darted in an eddy" } else { "darted after {named.join(", ")}" }
-    }
-    :missed(millimeters) => "was missed by {millimeters / 10}.{millimeters % 10} cm"
-    :lost_chance(frames) => {
-      hundredths = frames * 100 / sea.ticks_per_second
-      "could have been caught for {hundredths / 100}.{(hundredths % 100).zero_pad(2)} s"
-    }
-    :sealed(points) => "was sealed: {points} points"
-  }
-}
-
-fn names_of(causes: Causes) -> List<Text> {
-  var names = List<Text>()
-  for joint in Joint.all {
-    pace = causes.paces[Int(joint)]
-    if pace > 0 { names.push("{joint.name} {pace_names[pace]}") }
-  }
-
-  if causes.has_shut_lid { names.push("lid") }
-  names
-}
-
 pub fn draw_levers(edit frame: Frame, arm: Arm) {
   for index, joint in Joint.all {
     lever = arm.motor(joint).lever
-    (anticlockwise, clockwise) = keys_of(joint)
+    (anticlockwise, clockwise) = bindings.keys_of(joint)
     line = "{joint.name} {anticlockwise} {lever_gauge(lever)} {clockwise} {pace_names[lever.abs()]}"
     frame.put(lever_columns[index], 0, line, Style { color: pace_colors[lever.abs()] })
   }
@@ -125,5 +77,3 @@ fn lever_gauge(lever: Lever) -> Text {
   right = ">".repeat(max(-lever, 0)).pad_end(3, '-')
   "{left}|{right}"
 }
-
-expect [0, 1, 20, 21, 4800].map(ticks => clock(ticks)) == ["0:00", "0:01", "0:01", "0:02", "4:00"]

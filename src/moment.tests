@@ -1,8 +1,8 @@
 import ./app { App }
 import ./arm { Turn }
+import ./commentary
 import ./creature
 import ./dive { add_animal, add_silt, empty_sea }
-import ./gauges
 import ./pilot { Script, approach, skip_to, squid_catch }
 import ./report
 import ./sea { vec }
@@ -26,7 +26,7 @@ fn App.told(edit self) -> List<List<Text>> {
   ids = report.entries(@dive).map(entry => entry.animal().id)
   report.entries(@dive).map(
     entry => all_of(entry.animal().id, ids, whole.notes.value)
-      .map(found => "{found.frame}: {gauges.moment_line(entry.animal().species, found)}")
+      .map(found => "{found.frame}: {commentary.moment_line(entry.animal().species, found)}")
   )
 }
 

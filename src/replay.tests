@@ -2,9 +2,9 @@
 // rules' words. It shares none of the notes or the moments' code.
 import random
 import ./arm { Joint }
+import ./commentary
 import ./creature { Id }
 import ./dive { is_wholly_inside }
-import ./gauges
 import ./onlooker { Witnessed }
 
 // A frame and its line.
@@ -98,7 +98,7 @@ fn due_moments(frames: [Dive], listed: [Entry], row: Size) -> List<Told> {
 }
 
 fn Replay.told(self) -> Told {
-  (@frame(), gauges.moment_line(@followed().species, @moment()))
+  (@frame(), commentary.moment_line(@followed().species, @moment()))
 }
 
 test "Down visits every dart, miss, lost chance and catch once, and nothing else" {

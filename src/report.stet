@@ -1,7 +1,7 @@
 // The specimen list that a dive ends with.
 import ./creature { Creature }
 import ./dive { Dive, Ending, Specimen }
-import ./gauges
+import ./time_format
 
 pub type Entry = sealed(Specimen) | free(Creature)
 
@@ -34,7 +34,7 @@ pub fn Entry.line(self, row: Size) -> Text {
   match self {
     :sealed(specimen) => {
       points = "{specimen.points()}".pad_start(3)
-      "{row + 1} {title}{gauges.stopwatch(specimen.ticks)}{points} {if specimen.is_silty { "silty" } else { "clear" }}"
+      "{row + 1} {title}{time_format.stopwatch(specimen.ticks)}{points} {if specimen.is_silty { "silty" } else { "clear" }}"
     }
     :free(_) => "- {title}not caught"
   }

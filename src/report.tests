@@ -1,6 +1,7 @@
 import extra/tui { Frame }
 import ./dive { add_animal, add_silt, empty_sea }
 import ./creature { Species }
+import ./gauges
 import ./pilot { seal, with_jars }
 import ./sea { vec }
 

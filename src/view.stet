@@ -6,8 +6,10 @@ import extra/tui { Frame, Style }
 import ./app { App }
 import ./arm { Joint }
 import ./backlog { Backlog }
+import ./bindings
 import ./briefing
 import ./chart
+import ./commentary
 import ./creature { Creature }
 import ./gauges
 import ./notice
@@ -71,7 +73,7 @@ fn diving(edit app: App, palette: ColorSupport) {
   cockpit(app, palette)
   if is_tick_due("tick") { app.tick() }
   for joint in Joint.all {
-    (anticlockwise, clockwise) = gauges.keys_of(joint)
+    (anticlockwise, clockwise) = bindings.keys_of(joint)
     if is_typed(anticlockwise) { app.dive.arm.push_lever(joint, :anticlockwise) }
     if is_typed(clockwise) { app.dive.arm.push_lever(joint, :clockwise) }
   }
@@ -140,7 +142,7 @@ fn replaying(edit app: App, palette: ColorSupport) {
 fn watch(edit watched: Replay, palette: ColorSupport) {
   line((edit frame) => gauges.draw_supplies(edit frame, watched.shown))
   ui.canvas((edit frame) => scene.draw(edit frame, watched.shown, palette, watched.followed().id))
-  ui.label(" {gauges.moment_line(watched.followed().species, watched.moment())}")
+  ui.label(" {commentary.moment_line(watched.followed().species, watched.moment())}")
   line((edit frame) => gauges.draw_levers(edit frame, watched.shown.arm))
   space = if watched.is_playing { "stop" } else { "play" }
   hint("Replay:  Space {space}  ← → 1 s  , . frame  ↑ ↓ moment  Tab animal  V/Q/Esc back")

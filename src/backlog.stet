@@ -16,9 +16,9 @@ fn Frames.remove(edit self) { @count -= 1 }
 fn Frames.is_empty(self) -> Bool { @count == 0 }
 
 // Wraps the real screen, and keeps each frame in the backlog while it's being written.
-pub data Watched {}
+pub data CountingScreen {}
 
-pub Watched is ScreenIo {
+pub CountingScreen is ScreenIo {
   forward size, palette, is_full_screen, hold, release, write, read, wait_for_resize, suspend
 
   fn draw(self, text: Str) -> ScreenIo.draw {

@@ -8,8 +8,8 @@ import ./sea { Vec, vec }
 // is always in the sea, and has a cell of its own.
 const edge_give = 3.0
 
-// A specimen is put back with its center this many centimeters out from the mouth.
-const release_distance = 10
+// A specimen is put back with its center at most this many centimeters out from the mouth.
+const max_release_distance = 10
 
 // Returns the nearest place to `center` where all of the body is in the sea.
 pub fn within_sea(species: Species, center: Vec) -> Vec {
@@ -56,7 +56,7 @@ pub fn release_point(species: Species, at: Jar) -> Vec? {
     }
   }
 
-  for out in reverse 0..=release_distance {
+  for out in reverse 0..=max_release_distance {
     center = at.to_sea(vec(jar.depth + F64(out), 0.0))
     if has_room(species, center) { return center }
   }

@@ -27,7 +27,7 @@ const time_to_stop = 5s
 fn run_on_screen(edit app: App) -> ui.Ending {
   (ending, received) = terminal.full_screen(time_to_stop, screen => with ScreenIo = screen.io() {
     palette = ScreenIo.palette()
-    with ScreenIo = backlog.Watched {} {
+    with ScreenIo = backlog.CountingScreen {} {
       ui.run(
         edit app,
         ui.Options { uses_mouse: false },

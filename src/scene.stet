@@ -46,7 +46,7 @@ pub fn draw(edit frame: Frame, dive: Dive, palette: ColorSupport, followed: Id? 
   // The pilot always knows where the arm is, so silt doesn't hide that.
   view.veil(sand, point => murk_at(dive, point))
   draw_arm(edit view, dive.arm.pose())
-  draw_open_jar(edit view, dive)
+  draw_held_jar(edit view, dive)
   draw_stowing(edit view, dive)
   if dive.free.first_where(animal => animal.id == followed) is some(marked) {
     view.bracket(marked.position, marked.species.radius, brackets)
@@ -136,7 +136,7 @@ fn draw_link(edit view: Picture, from: Vec, to: Vec, half_width: F64) {
 }
 
 // The glass lights up while the lid would catch something.
-fn draw_open_jar(edit view: Picture, dive: Dive) {
+fn draw_held_jar(edit view: Picture, dive: Dive) {
   ink = if dive.would_catch() { ready_glass } else { glass }
   draw_jar(edit view, dive.arm.pose().jar, F64(dive.lid_wait) / F64(lid_ticks), ink)
 }

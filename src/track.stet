@@ -19,9 +19,9 @@ pub data Current { velocity: Vec, effect: Effect }
 // The whole sea at the moment when the animal was in its fastest water.
 pub data Peak { speed: F64, jar: Jar, velocities: List<(Cell, Vec)> }
 
-// `currents` has the one that mattered most in each cell that the animal's body passed through.
-// `toward` and `away` add up how far the water in its own cell really carried it, toward the jar
-// and away from it.
+// `currents` has the one that mattered most in each cell that was the animal's own, or one of the
+// eight round that, while it was tracked. `toward` and `away` add up how far the water in its own
+// cell really carried it, toward the jar and away from it.
 pub type Track {
   pub readonly trail: List<Vec> = [],
   pub readonly darts: List<Vec> = [],
@@ -102,14 +102,15 @@ pub fn Track.record(
       :pushed_away
     }
 
-    @note(cell, Current { velocity, effect })
+    @keep_weightier(cell, Current { velocity, effect })
   }
 }
 
 // A current that caused a dart matters more than any that didn't, and after that the faster one.
 pub fn Current.weight(self) -> (Bool, F64) { (@effect is :startled, @velocity.length()) }
 
-fn Track.note(edit self, cell: Cell, current: Current) {
+// Puts this current in the cell, unless the one that's there matters as much.
+fn Track.keep_weightier(edit self, cell: Cell, current: Current) {
   claim every other: Cell {
     @blames(other) == ((old self).blames(other) or (other == cell and current.effect is :startled))
   }

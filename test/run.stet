@@ -1,6 +1,7 @@
 // Types into the built program, PROGRAM, on a terminal of its own, and checks what it draws.
 //
-// Keep this to starting, a key or two and quitting. Test whole screens with a ui.Session.
+// It goes once through the briefing, a dive, the report and a replay, to show that real keys and
+// timers reach each. Test what the screens say in src/view/, with a ui.Session.
 import exec
 import net
 import settings

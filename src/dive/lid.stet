@@ -12,7 +12,8 @@ pub fn is_wholly_inside(animal: Creature, at: Jar) -> Bool {
   jar.encloses(at.to_local(animal.position), animal.species.radius)
 }
 
-fn Dive.can_shut_lid(self) -> Bool {
+// Says whether the dive is on and the lid is open, as both shutting it and putting back need.
+fn Dive.can_use_jar(self) -> Bool {
   claim result
     == (@lid_wait == 0
       and @specimens.size < jar_count
@@ -66,9 +67,9 @@ fn deepest_inside(animals: [Creature], at: Jar) -> Size? {
 // Returns the animal that shutting the lid now would catch.
 pub fn Dive.catchable(self) -> Id? {
   claim (result is not none)
-    == (@can_shut_lid() and @free.any(animal => fits(animal, @arm.pose().jar)))
+    == (@can_use_jar() and @free.any(animal => fits(animal, @arm.pose().jar)))
 
-  if not @can_shut_lid() { return none }
+  if not @can_use_jar() { return none }
   @free[try deepest_inside(@free, @arm.pose().jar)].id
 }
 
@@ -79,7 +80,7 @@ pub fn Dive.shut_lid(edit self) -> Snap {
 
   // An open lid catches something exactly when an animal is wholly inside.
   claim (result is :caught(_))
-    == ((old self).can_shut_lid() and (old @free).any(animal => fits(animal, at)))
+    == ((old self).can_use_jar() and (old @free).any(animal => fits(animal, at)))
 
   // A catch moves one animal that was wholly inside from the sea to a new jar, and no other.
   claim if result is :caught(species) {
@@ -119,7 +120,7 @@ pub fn Dive.shut_lid(edit self) -> Snap {
   // A squeeze's two seconds run on behind the lid's news.
   claim @squeezed_at == old @squeezed_at
 
-  if not @can_shut_lid() { return :not_ready }
+  if not @can_use_jar() { return :not_ready }
   @lid_wait = lid_ticks
   shut_at = @arm.pose().jar
   index = deepest_inside(@free, shut_at) else return :missed

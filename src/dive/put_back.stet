@@ -34,7 +34,7 @@ pub fn Dive.put_back(edit self) {
   // It stirs no water, takes no time, and leaves the arm and the lid alone.
   claim identical(self, Dive { ..old self, free: @free, specimens: @specimens })
 
-  if not @can_shut_lid() { return }
+  if not @can_use_jar() { return }
   species = @specimens.last()?.animal.species else return
   position = barriers.release_point(species, @arm.pose().jar) else return
   sealed = @specimens.remove(@specimens.size - 1)

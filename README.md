@@ -1,18 +1,39 @@
 # Slowly Toward the Jelly
 
-A terminal game. You have four minutes of battery, five jars and a submersible's jointed arm, and
-seven delicate animals are drifting by. Every move stirs the water, which carries them away, or
-with luck and skill toward you.
+This is a terminal game about catching delicate sea animals with a submersible's jointed arm. You
+have four minutes of battery and five jars, and seven animals are drifting by. Every move stirs the
+water, which carries them away, or with luck and skill toward you. The aim is to seal the most
+valuable ones before the battery runs flat.
+
+## Running it
+Build the game with Stet's toolchain, and then start it:
 
     stet build
-    tmp/main             # a random site
-    tmp/main --site 1    # the same tide and animals each time
+    tmp/main
 
-It needs a terminal of at least 80 by 24 that can show Braille characters, and grows to fill a
+That picks a site at random. To get the same tide and animals each time, add `--site` and a number
+from 0 to 4294967295.
+
+The game needs a terminal of at least 80 by 24 that can show Braille characters, and grows to fill a
 larger one. It sends some hundreds of kilobytes a second at 80 by 24, and a large window needs
 megabytes a second. On a slow terminal or link, the whole game slows down, battery and all, and skips
 nothing. If the link freezes, the dive waits for it, and your keys still count. The game can't tell
 what ssh or tmux has taken and not yet shown, so a link with a large buffer can still lag behind it.
+
+## Your first catch
+Start the game at site 1, and keep an eye on the battery's clock in the top line.
+
+    tmp/main --site 1
+
+1. Press Enter to dive, and at once press S and then D. The shoulder and the elbow begin to creep.
+2. When the battery shows 3:53, press F to stop the elbow.
+3. When it shows 3:50, press D to start the elbow again. The jar closes in on a glass squid.
+4. By 3:43, the glass turns green, and the line under the scene says "Wholly inside. Press
+   Enter!" Press Enter, and the line says "Glass squid sealed."
+5. Press P and then E to end the dive. The report says "You surfaced early. Site 1: 1 specimen, 60
+   points."
+
+From the report, V replays the dive, R tries the same site again, N goes to the next, and Q quits.
 
 ## Playing
 | Key | What it does |
@@ -73,75 +94,100 @@ back.
 | V, Q or Esc | Go back to the report |
 
 ## What's proved
-These rules are about what the game decides. They all rest on three things that are only tested:
-where the arm holds the jar, how the water flows and changes, and that the keys, the pause and the
-screens pass on those decisions truly.
+Stet's prover has shown that the rules in this section hold for every input. They're about what the
+game decides, and they take the arm's position and the water's flow as given. Those two, the keys,
+the pause and the screens are among the things that are [only tested](#whats-only-tested).
 
-- **The catch.** While the dive is on and the lid is open, shutting it catches an animal exactly when
-  one is wholly inside, going by that animal's own size and place. A body that's past the glass or
-  the mouth never counts as inside, and one with room all round always does. That the lid opens
-  again is only tested.
-- **One to a jar.** A catch moves exactly one animal, which was wholly inside, from the sea to a jar
-  of its own. A miss, the passing of time and ending the dive early never add, lose or swap a
-  species, or change a sealed jar. There are never more than five specimens.
-- **Putting back** empties the latest jar and changes no other. That animal is free again, drifting,
-  with its darts and its map, and nothing else in the dive changes. Nothing is put back while the
-  lid is opening, after the fifth catch or once the dive is over. The animal's center goes straight
-  out from the middle of the mouth, by the most whole centimeters from 0 to 10 that leave its body no
-  more than 3 cm past an edge. If none do, nothing changes.
-- **The score** is the sum of the sealed jars' points, each halved if it's silty, so putting one
-  back takes off just what it earned.
-- **Drifting and darting.** In every tick, each drifting animal darts exactly when the change in its
-  own cell's water exceeds its species' tolerance. Its cell is the 4 cm square that its center is in.
-  Away from the jar and the edges, it drifts exactly with that water. Every dart runs down. Deciding
-  whether the glass is in the way, and where an animal slides or darts to, are only tested.
-- **The sea's edges.** No part of a free animal is ever more than 3 cm past an edge, so its center
-  is always in the sea. Where a dive starts an animal, the game checks this as it runs. That there's
-  always room for it there, and that the arm stops in time to keep the glass out of an animal and can
-  then back off, are only tested.
-- **The prompt.** The game chooses "Wholly inside. Press Enter!" exactly when the dive is being
-  played and shutting the lid would fill a jar.
-- **A squeeze.** If the game finds that the jar's next move would pin an animal, the jar stays put.
-  The game chooses "Arm stopped" for the two seconds after that and at no other time, though the
-  prompt and the lid's news come first. Finding that an animal is pinned is only tested.
-- **The alarm.** An animal's reading is the change in its own cell as a share of its own tolerance,
-  to within rounding, for any change up to 10 km a second. Choosing the nearest animal is only
-  tested.
-- **The list** has an entry for each animal, with the specimens first and in order. The rest are in
-  the order that they began in, even if they were put back. A jar records when and where its lid
-  shut and whether its animal was in silt, and its line says "silty" or "clear" to match. Finding
-  the silt, and the names, times and points that are printed, are only tested.
-- **The darts on a map.** Each dart is recorded once, where it began, and counted once. It's always
-  blamed on the animal's own cell, and never on a cell whose change was within that animal's
-  tolerance. Which other cells share the blame, and the rest of the map and its key, are only tested.
-- **The battery** runs down with every tick, and the lid doesn't affect it. Once it's flat, nothing
-  more is caught and time stops. That the ticks add up to four minutes is only tested.
-- **Watching a replay** never changes the dive that the list, the score and the maps are drawn from.
-- **A replay's frames.** A jump to a frame gives the same result whichever frame it starts from. That
-  this is the dive as it really was is only tested.
-- **The moments.** An animal has exactly one moment for each dart, miss and catch that the recording
-  has for it, and for each unbroken run of chances that didn't end in its catch. It has no others.
-  They're in order, with a dart first in its frame. That the recording is true to the dive, whose
-  miss it was and by how much, that a dart is given its own causes, and which moment is on the line
-  are only tested.
+**Catching**
+- While the dive is on and the lid is open, shutting it catches an animal exactly when one is wholly
+  inside, going by that animal's own size and place.
+- A body that's past the glass or the mouth never counts as inside, and one with room all round
+  always does.
+- The game chooses "Wholly inside. Press Enter!" exactly when the dive is being played and shutting
+  the lid would fill a jar.
+- A catch moves exactly one animal, which was wholly inside, from the sea to a jar of its own. There
+  are never more than five specimens.
+- A miss, the passing of time and ending the dive early never add, lose or swap an animal, or change
+  a sealed jar.
+- The score is the sum of the sealed jars' points, each halved if it's silty.
+- The battery runs down with every tick, and the lid doesn't affect it. Once it's flat, nothing more
+  is caught and time stops.
+
+**Putting back**
+- Putting back empties the latest jar, takes off just what that earned, and changes no other jar.
+- The animal is free again and drifting, with its darts and its map. Nothing else in the dive changes.
+- Its center goes straight out from the middle of the mouth, by the most whole centimeters from 0 to
+  10 that leave its body no more than 3 cm past an edge. If none do, nothing changes.
+- Nothing is put back while the lid is opening, after the fifth catch or once the dive is over.
+
+**The animals**
+- In every tick, a drifting animal darts exactly when the change in its own cell's water exceeds its
+  species' tolerance. Its cell is the 4 cm square that its center is in.
+- Away from the jar and the edges, it drifts exactly with that water. Every dart runs down.
+- An animal's alarm reading is the change in its own cell as a share of its own tolerance, to within
+  rounding, for any change up to 10 km a second.
+- No move takes any part of a free animal more than 3 cm past an edge, so its center stays in the sea.
+- If the game finds that the jar's next move would pin an animal, the jar stays put. The game chooses
+  "Arm stopped" for the two seconds after that and at no other time, though the prompt and the lid's
+  news come first.
+
+**The report**
+- The list has an entry for each animal, with the specimens first and in order. The rest are in the
+  order that they began in, even if they were put back.
+- A jar records when and where its lid shut, and whether the game found its animal to be in silt.
+  Its line says "silty" or "clear" to match.
+- Each dart is recorded once, where it began, and counted once. The record always blames the animal's
+  own cell, and never a cell whose change was within that animal's tolerance.
+
+**The replay**
+- Watching a replay never changes the dive that the list, the score and the maps are drawn from.
+- A jump to a frame gives the same result whichever frame it starts from.
+- An animal has exactly one moment for each dart, miss and catch that the recording has for it, and
+  for each unbroken run of chances that didn't end in its catch. It has no others. They're in order,
+  with a dart first in its frame.
 
 ## What's only tested
-- The replay. Its frames, its moments and its keys are compared with an onlooker who keeps every
-  frame of random dives, and its screens with those that the pilot saw.
-- The replay's speed and memory, by `slow/whole_dive.py`, which takes five minutes and is run by
-  hand. After a whole dive, the slowest jump took 25 to 65 ms, and the game used about 25 MB.
-- That a dive and a replay wait for the terminal, on simulated links that slow and freeze at random,
-  and for a dive on real terminals too, by `test/slow_link.py`.
-- That nothing is drawn in its background's color, which is tried on each screen with 16 colors, 256
-  and full color.
-- The maps. Each animal's record is compared with an onlooker's log of random dives, and the maps of
-  two whole dives are read back a character at a time, at three sizes. The key's distances are
-  checked against how far each animal really moved.
-- That a catch's listed time and the battery's clock add up to 4:00, which is tried in every tick of
-  a dive.
-- That the glass never overlaps an animal, and that the mouth is the only way into the jar.
-- The water and the silt, the arm's movement and end stops, the screens and the keys.
-- The balance of the game: a creep catches every species, a rush frightens every one, and a patient
-  autopilot does better than a hasty one.
+Nothing in this section is proved. Tests try it on chosen or random dives, so they could miss a case.
 
-Indexes and arithmetic that aren't proved safe are checked as the game runs.
+**Catching**
+- Tests check the arm's movement and end stops, where it holds the jar, and that the lid opens again.
+- They check that the battery's ticks add up to four minutes.
+- They check the game's balance: a creep catches every species, a rush frightens every one, and a
+  patient autopilot does better than a hasty one. They also play the first catch above.
+
+**The animals**
+- Tests check how the water flows and changes, and how silt rises, settles and is found.
+- They check whether the glass is in an animal's way, and where the animal slides or darts to.
+- They check that the glass never overlaps an animal, and that the mouth is the only way into the jar.
+- They check that a pinned animal is found, that the arm stops in time, and that it can then back off.
+- They check that a site always has room for its animals, and that the alarm gauge is for the nearest.
+
+**The report**
+- Tests check the names, times and points that the list prints. In every tick of a dive, they check
+  that a catch's listed time and the battery's clock add up to 4:00.
+- They compare each animal's map record, including which other cells share the blame for a dart, with
+  an onlooker's log of random dives.
+- They read back the maps of two whole dives a character at a time, at three sizes, and check the
+  key's distances against how far each animal really moved.
+
+**The replay**
+- Tests check that the recording and its frames are the dive as it really was. They compare them with
+  an onlooker who keeps every frame of random dives, and the screens with those that the pilot saw.
+- The same onlooker checks the replay's keys, whose miss it was and by how much, that a dart is given
+  its own causes, and which moment is on the line.
+- After a whole dive at 80 by 24, `slow/whole_dive.py` checks that each of some hundreds of jumps takes
+  less than 200 ms, and that the game uses less than 100 MB. It takes five minutes, and is run by hand.
+
+**The terminal**
+- Tests check that the keys, the pause and the screens pass on the game's decisions truly.
+- They check that a dive and a replay wait for the terminal, on simulated links that slow and freeze
+  at random. `test/slow_link.py` checks a dive on real terminals too.
+- They check that nothing is drawn in its background's color, on each screen with 16 colors, 256 and
+  full color.
+
+## What's checked as the game runs
+The game checks that each animal starts no more than 3 cm past an edge. It also checks every index
+and all arithmetic that aren't proved safe.
+
+To repeat the proofs and the tests, run `stet prove` and `stet test --scripts`. AGENTS.md says where
+things are in the code, and NOTES.md has the finer rules.

@@ -59,7 +59,8 @@
 
 ### Putting back
 - B does nothing during a pause, or outside a dive.
-- It stirs no water, takes no time and moves nothing else. It has no message, whether or not it works.
+- It stirs no water, takes no time and moves nothing else. It has no message, whether or not it
+  works.
 - The animal is drifting, even if it was sealed in mid-dart. If it's partly past an edge, the next
   tick moves it back into the sea.
 - It keeps its darts and its map, and both carry on. The move out of the jar adds nothing to the map
@@ -71,8 +72,8 @@
 - The list gives each catch's time from the start of the dive.
 - A map covers the times when its animal was within 28 cm of the mouth, darting, or in water faster
   than any tide. It has arrows in the animal's own cell and the eight round it. A current helped if
-  it ran the way from the animal to the jar's middle at the time, and spoiled the catch if it ran the
-  other way or caused a dart. Each cell shows a current that caused a dart, or else its fastest.
+  it ran the way from the animal to the jar's middle at the time, and spoiled the catch if it ran
+  the other way or caused a dart. Each cell shows a current that caused a dart, or else its fastest.
 - A map's key adds up how far its animal went with the water, toward the jar and away. Water that
   ran on while the glass, an edge or a dart held the animal back doesn't count.
 - A specimen's map shows the jar where its lid shut. Any other shows it where it was when the animal
@@ -99,11 +100,11 @@
 - A dart's moment is at the tick in which it began. It names each joint that was driven in that tick
   or the 39 before, at its fastest pace in them, and the lid if that shut 1 to 40 frames earlier.
   Otherwise it was "in an eddy". Keys that were pressed in the dart's own frame came after it.
-- A joint is driven in a tick if its lever is set as the tick begins, even if an end stop, the seabed
-  or a squeeze then holds it. Coasting isn't driving.
+- A joint is driven in a tick if its lever is set as the tick begins, even if an end stop, the
+  seabed or a squeeze then holds it. Coasting isn't driving.
 - A miss belongs to the free animal that needed the shortest move, ignoring the glass, to be wholly
-  inside. A tie goes to the one that's higher in the report's list. The move is rounded up to a tenth
-  of a centimeter, and is never 0.0. An Enter while the lid is opening isn't a miss.
+  inside. A tie goes to the one that's higher in the report's list. The move is rounded up to a
+  tenth of a centimeter, and is never 0.0. An Enter while the lid is opening isn't a miss.
 - A lost chance is at the first of an unbroken run of frames in which Enter would have caught that
   animal, unless the run ends in its catch. The last frame is in no run. Of two animals that are
   wholly inside, only the deeper has the chance.

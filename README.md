@@ -16,9 +16,10 @@ from 0 to 4294967295.
 
 The game needs a terminal of at least 80 by 24 that can show Braille characters, and grows to fill a
 larger one. It sends some hundreds of kilobytes a second at 80 by 24, and a large window needs
-megabytes a second. On a slow terminal or link, the whole game slows down, battery and all, and skips
-nothing. If the link freezes, the dive waits for it, and your keys still count. The game can't tell
-what ssh or tmux has taken and not yet shown, so a link with a large buffer can still lag behind it.
+megabytes a second. On a slow terminal or link, the whole game slows down, battery and all, and
+skips nothing. If the link freezes, the dive waits for it, and your keys still count. The game can't
+tell what ssh or tmux has taken and not yet shown, so a link with a large buffer can still lag
+behind it.
 
 ## Your first catch
 Start the game at site 1, and keep an eye on the battery's clock in the top line.
@@ -48,8 +49,8 @@ From the report, V replays the dive, R tries the same site again, N goes to the 
 
 Tap a joint's key once to creep, twice to sweep and three times to rush. The joint keeps turning
 until you tap its other key, or it reaches its end stop or the seabed. A dotted line shows where the
-jar's mouth is heading. If the jar squeezes an animal against an edge of the sea, the whole arm stops,
-and the line under the scene tells you to back away.
+jar's mouth is heading. If the jar squeezes an animal against an edge of the sea, the whole arm
+stops, and the line under the scene tells you to back away.
 
 - **Creep** the last stretch, mouth first. The glass turns green when an animal is wholly inside.
 - **Sweep** behind an animal to waft it toward the jar. Watch its alarm gauge: the more points a
@@ -115,7 +116,8 @@ the pause and the screens are among the things that are [only tested](#whats-onl
 
 **Putting back**
 - Putting back empties the latest jar, takes off just what that earned, and changes no other jar.
-- The animal is free again and drifting, with its darts and its map. Nothing else in the dive changes.
+- The animal is free again and drifting, with its darts and its map. Nothing else in the dive
+  changes.
 - Its center goes straight out from the middle of the mouth, by the most whole centimeters from 0 to
   10 that leave its body no more than 3 cm past an edge. If none do, nothing changes.
 - Nothing is put back while the lid is opening, after the fifth catch or once the dive is over.
@@ -126,18 +128,19 @@ the pause and the screens are among the things that are [only tested](#whats-onl
 - Away from the jar and the edges, it drifts exactly with that water. Every dart runs down.
 - An animal's alarm reading is the change in its own cell as a share of its own tolerance, to within
   rounding, for any change up to 10 km a second.
-- No move takes any part of a free animal more than 3 cm past an edge, so its center stays in the sea.
-- If the game finds that the jar's next move would pin an animal, the jar stays put. The game chooses
-  "Arm stopped" for the two seconds after that and at no other time, though the prompt and the lid's
-  news come first.
+- No move takes any part of a free animal more than 3 cm past an edge, so its center stays in the
+  sea.
+- If the game finds that the jar's next move would pin an animal, the jar stays put. The game
+  chooses "Arm stopped" for the two seconds after that and at no other time, though the prompt and
+  the lid's news come first.
 
 **The report**
 - The list has an entry for each animal, with the specimens first and in order. The rest are in the
   order that they began in, even if they were put back.
 - A jar records when and where its lid shut, and whether the game found its animal to be in silt.
   Its line says "silty" or "clear" to match.
-- Each dart is recorded once, where it began, and counted once. The record always blames the animal's
-  own cell, and never a cell whose change was within that animal's tolerance.
+- Each dart is recorded once, where it began, and counted once. The record always blames the
+  animal's own cell, and never a cell whose change was within that animal's tolerance.
 
 **The replay**
 - Watching a replay never changes the dive that the list, the score and the maps are drawn from.
@@ -150,7 +153,8 @@ the pause and the screens are among the things that are [only tested](#whats-onl
 Nothing in this section is proved. Tests try it on chosen or random dives, so they could miss a case.
 
 **Catching**
-- Tests check the arm's movement and end stops, where it holds the jar, and that the lid opens again.
+- Tests check the arm's movement and end stops, where it holds the jar, and that the lid opens
+  again.
 - They check that the battery's ticks add up to four minutes.
 - They check the game's balance: a creep catches every species, a rush frightens every one, and a
   patient autopilot does better than a hasty one. They also play the first catch above.
@@ -158,25 +162,30 @@ Nothing in this section is proved. Tests try it on chosen or random dives, so th
 **The animals**
 - Tests check how the water flows and changes, and how silt rises, settles and is found.
 - They check whether the glass is in an animal's way, and where the animal slides or darts to.
-- They check that the glass never overlaps an animal, and that the mouth is the only way into the jar.
-- They check that a pinned animal is found, that the arm stops in time, and that it can then back off.
-- They check that a site always has room for its animals, and that the alarm gauge is for the nearest.
+- They check that the glass never overlaps an animal, and that the mouth is the only way into the
+  jar.
+- They check that a pinned animal is found, that the arm stops in time, and that it can then back
+  off.
+- They check that a site always has room for its animals, and that the alarm gauge is for the
+  nearest.
 
 **The report**
 - Tests check the names, times and points that the list prints. In every tick of a dive, they check
   that a catch's listed time and the battery's clock add up to 4:00.
-- They compare each animal's map record, including which other cells share the blame for a dart, with
-  an onlooker's log of random dives.
+- They compare each animal's map record, including which other cells share the blame for a dart,
+  with an onlooker's log of random dives.
 - They read back the maps of two whole dives a character at a time, at three sizes, and check the
   key's distances against how far each animal really moved.
 
 **The replay**
-- Tests check that the recording and its frames are the dive as it really was. They compare them with
-  an onlooker who keeps every frame of random dives, and the screens with those that the pilot saw.
-- The same onlooker checks the replay's keys, whose miss it was and by how much, that a dart is given
-  its own causes, and which moment is on the line.
-- After a whole dive at 80 by 24, `slow/whole_dive.py` checks that each of some hundreds of jumps takes
-  less than 200 ms, and that the game uses less than 100 MB. It takes five minutes, and is run by hand.
+- Tests check that the recording and its frames are the dive as it really was. They compare them
+  with an onlooker who keeps every frame of random dives, and the screens with those that the pilot
+  saw.
+- The same onlooker checks the replay's keys, whose miss it was and by how much, that a dart is
+  given its own causes, and which moment is on the line.
+- After a whole dive at 80 by 24, `slow/whole_dive.py` checks that each of some hundreds of jumps
+  takes less than 200 ms, and that the game uses less than 100 MB. It takes five minutes, and is run
+  by hand.
 
 **The terminal**
 - Tests check that the keys, the pause and the screens pass on the game's decisions truly.
